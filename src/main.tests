@@ -1,0 +1,68 @@
+// These tests run the real main on a simulated network and clock.
+import json
+import server/scenarios { checkpoint, send_sigterm, wait, write_bytes }
+import ./protocol { Reply }
+
+fn with_server(scenario: fn()) {
+  scenarios.run(main, settings: ["--listen", "127.0.0.1:8090"], scenario)
+}
+
+// Sends requests on the named connection, which stays open, and returns the last one's reply.
+fn ask(connection: Str, requests: [Str]) -> Reply {
+  lines = write_bytes(connection, "{requests.join("\n")}\n", 1s).bytes().utf8_lossy()
+  replies = lines.lines()
+  expect replies.size == requests.size
+  json.decode<Reply>(replies[replies.size - 1])
+}
+
+test "a field is opened and closed" with scenarios {
+  with_server(() => {
+    expect ask("tv", ["close"]).error == "not_open"
+    expect ask("tv", ["open 무한 도전\r"]).settled == "무한 도전"
+    expect ask("tv", ["close"]).settled == "무한 도전"
+    expect ask("tv", ["close"]).error == "not_open"
+    expect ask("tv", ["open 가", "open"]).settled == ""
+  })
+}
+
+test "a field's first text is composed, or refused if it's unfit" with scenarios {
+  with_server(() => {
+    decomposed = "\u{1112}\u{1161}\u{11ab}"
+    expect ask("tv", ["open {decomposed.repeat(500)}"]).settled == "한".repeat(500)
+
+    too_long = ask("tv", ["open 가", "open {"a".repeat(501)}"])
+    expect too_long.error == "field_full" and too_long.settled == "가"
+    expect ask("tv", ["open a\tb"]).error == "bad_text"
+  })
+}
+
+test "a line that isn't a command gets the field once more, and a close" with scenarios {
+  line = each(concat(["hello"]), concat(["close now"]), [], [0xff], List.filled(9000, u8('a')))
+  with_server(() => {
+    _ = ask("tv", ["open 가"])
+    written = write_bytes("tv", concat([line, "\nclose\n"]), 1s)
+    reply = json.decode<Reply>(written.bytes())
+    expect reply.error == "bad_request" and reply.settled == "가"
+    expect written.is_closed()
+  })
+}
+
+test "a field outlasts a long pause, but not half an hour" with scenarios {
+  with_server(() => {
+    _ = ask("tv", ["open 가"])
+    wait(29m)
+    expect ask("tv", ["close"]).settled == "가"
+    wait(31m)
+    expect write_bytes("tv", "", 1s).is_closed()
+  })
+}
+
+test "a shutdown doesn't wait for an idle app" with scenarios {
+  with_server(() => {
+    _ = ask("tv", ["open"])
+    since = checkpoint()
+    send_sigterm()
+    expect since.exit_codes() == [0]
+    expect checkpoint().at - since.at < 1000
+  })
+}

@@ -1,0 +1,23 @@
+// What goes over the wire: a request is a line of text, and a reply is a line of JSON.
+import json { Json }
+import ./refusal { Refusal }
+
+pub type Request = open(Text) | close
+
+// Returns none for a line that isn't a command.
+pub fn parse_request(line: [u8]) -> Request? {
+  match (try line.utf8()).cut(' ') {
+    ("open", text) => :open(text else "")
+    ("close", none) => :close
+    else => none
+  }
+}
+
+// The defaults are what an app is told when it has no field open.
+pub data Reply is Json { error: Text? = none, settled: Text = "" }
+
+pub fn Reply.with_error(take self, refusal: Refusal) -> Reply {
+  Reply { ..self, error: refusal.name }
+}
+
+pub fn Reply.line(self) -> Text { "{json.encode(self)}\n" }

@@ -1,0 +1,35 @@
+// One app's session: it carries out each request, and says what the app should show. Nothing here
+// waits.
+import ./field { Field }
+import ./protocol { Reply, Request }
+import ./refusal { Refusal }
+
+pub type Session { field: Field? = none }
+
+pub fn Session.new() -> Session { Session {} }
+
+pub fn Session.answer(edit self, request: Request) -> Reply {
+  @carry_out(request) catch refusal { @refuse(refusal) }
+}
+
+// A refusal shows the field too, like every other reply.
+pub fn Session.refuse(self, refusal: Refusal) -> Reply {
+  reply = if @field is some(field) { show(field) } else { Reply {} }
+  reply.with_error(refusal)
+}
+
+fn Session.carry_out(edit self, request: Request) -> Reply fails Refusal {
+  // A request that's refused changes nothing.
+  claim if fails { identical(self, old self) }
+
+  match request {
+    :open(text) => {
+      field = Field.new(text)
+      @field = field
+      show(field)
+    }
+    :close => show(@field.take() else fail Refusal.not_open)
+  }
+}
+
+fn show(field: Field) -> Reply { Reply { settled: field.settled_text() } }

@@ -1,0 +1,37 @@
+// Handles one connection: it reads each line, and sends the session's reply.
+import net
+import server/listener
+import ./protocol { Reply }
+import ./session { Session }
+
+// This leaves room to open a full field whose syllables are decomposed, at 9 bytes each.
+const max_line_size = 8192
+
+pub const options: listener.Options = listener.Options {
+  idle_timeout: 30m,  // A viewer may put the remote down for a while.
+  read_timeout: 60s,
+  shutdown_timeout: 4s,
+  files_per_connection: 0,
+  memory_per_connection: 64 << 10,
+}
+
+pub fn handle_connection(edit connection: listener.Connection) {
+  var session = Session.new()
+  loop {
+    connection.mark_idle()  // A shutdown doesn't wait for a connection that is between requests.
+    line = connection.read_line(max_line_size) catch :too_long { break }
+    request = protocol.parse_request(line) else break
+    connection.send(session.answer(request).line())
+  }
+
+  // A bad line closes the connection, since the client may be speaking some other protocol.
+  connection.send(session.refuse(:bad_request).line())
+}
+
+// The listener calls this whenever a connection ends, unless handle_connection returned normally.
+pub fn send_goodbye(socket: net.Conn, reason: listener.EndReason) {
+  match reason {
+    :full => _ = Net.write(socket, Reply {}.with_error(:busy).line())
+    :draining | :idle | :too_long | :stopped(_) | :closed | :aborted => {}
+  }
+}
