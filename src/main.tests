@@ -1,5 +1,6 @@
 // These tests run the real main on a simulated network and clock.
 import json
+import tasks
 import server/scenarios { checkpoint, send_sigterm, wait, write_bytes }
 import ./protocol { Reply }
 
@@ -25,6 +26,35 @@ test "a field is opened and closed" with scenarios {
   })
 }
 
+test "letters become syllables, and closing the field settles the last" with scenarios {
+  with_server(() => {
+    expect ask("tv", ["type ㅁ"]).error == "not_open"
+    expect ask("tv", ["open", "type ㅁ", "type ㅜ", "type ㅎ"]).unfinished == "뭏"
+
+    moved = ask("tv", ["type ㅏ"])
+    expect moved.settled == "무" and moved.unfinished == "하"
+    expect ask("tv", ["backspace"]).unfinished == "ㅎ"
+
+    refused = ask("tv", ["type 漢"])
+    expect refused.error == "bad_key" and refused.settled == "무" and refused.unfinished == "ㅎ"
+
+    closed = ask("tv", ["space", "type ㄱ", "close"])
+    expect closed.settled == "무ㅎ ㄱ" and closed.unfinished == ""
+  })
+}
+
+test "apps that type at the same time each have their own field" with scenarios {
+  with_server(() => {
+    keys = ["ㄱ", "ㄴ", "ㄷ"]
+    typed = simulate(only: [], () => tasks.map_index(3, i => {
+      _ = ask("tv-{i}", ["open", "type {keys[i]}"])
+      ask("tv-{i}", ["type ㅏ"]).unfinished
+    }))
+
+    expect typed == ["가", "나", "다"]
+  })
+}
+
 test "a field's first text is composed, or refused if it's unfit" with scenarios {
   with_server(() => {
     decomposed = "\u{1112}\u{1161}\u{11ab}"
@@ -37,7 +67,14 @@ test "a field's first text is composed, or refused if it's unfit" with scenarios
 }
 
 test "a line that isn't a command gets the field once more, and a close" with scenarios {
-  line = each(concat(["hello"]), concat(["close now"]), [], [0xff], List.filled(9000, u8('a')))
+  line = each(
+    concat(["hello"]),
+    concat(["type ㄱㅏ"]),
+    concat(["close now"]),
+    [],
+    [0xff],
+    List.filled(9000, u8('a')),
+  )
   with_server(() => {
     _ = ask("tv", ["open 가"])
     written = write_bytes("tv", concat([line, "\nclose\n"]), 1s)

@@ -2,19 +2,25 @@
 import json { Json }
 import ./refusal { Refusal }
 
-pub type Request = open(Text) | close
+pub type Request = open(Text) | close | type_key(Char) | backspace
 
 // Returns none for a line that isn't a command.
 pub fn parse_request(line: [u8]) -> Request? {
   match (try line.utf8()).cut(' ') {
     ("open", text) => :open(text else "")
     ("close", none) => :close
+    ("type", some(key)) => {
+      [char] = key.char_list() else return none
+      :type_key(char)
+    }
+    ("space", none) => :type_key(' ')
+    ("backspace", none) => :backspace
     else => none
   }
 }
 
 // The defaults are what an app is told when it has no field open.
-pub data Reply is Json { error: Text? = none, settled: Text = "" }
+pub data Reply is Json { error: Text? = none, settled: Text = "", unfinished: Text = "" }
 
 pub fn Reply.with_error(take self, refusal: Refusal) -> Reply {
   Reply { ..self, error: refusal.name }

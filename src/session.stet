@@ -23,13 +23,21 @@ fn Session.carry_out(edit self, request: Request) -> Reply fails Refusal {
   claim if fails { identical(self, old self) }
 
   match request {
-    :open(text) => {
-      field = Field.new(text)
-      @field = field
-      show(field)
+    :open(text) => @field = Field.new(text)
+    :close => {
+      var closed = @field.take() else fail Refusal.not_open
+      closed.settle()
+      return show(closed)
     }
-    :close => show(@field.take() else fail Refusal.not_open)
+    :type_key(key) => @open_field().type_key(key)
+    :backspace => @open_field().backspace()
   }
+
+  show(@open_field())
 }
 
-fn show(field: Field) -> Reply { Reply { settled: field.settled_text() } }
+fn Session.open_field(self) -> edit Field fails Refusal { @field else fail Refusal.not_open }
+
+fn show(field: Field) -> Reply {
+  Reply { settled: field.settled_text(), unfinished: field.unfinished_text() }
+}
