@@ -7,11 +7,16 @@ import ./refusal { Refusal }
 
 pub const max_size = 500  // in characters, counting the unfinished one
 
+pub type Mode = hangul | latin | cursor
+
 pub type Field {
-  pub readonly before: List<Char>,  // the settled text before the cursor
-  pub readonly unfinished: Block? = none,
+  pub readonly mode: Mode = :hangul,
+  pub readonly before: List<Char>,         // the settled text before the cursor
+  pub readonly unfinished: Block? = none,  // which is shown at the cursor
+  pub readonly after: List<Char> = [],     // the settled text after the cursor
 }
-  claim @before.size + (if @unfinished is none { 0 } else { 1 }) <= max_size
+  claim @before.size + (if @unfinished is none { 0 } else { 1 }) + @after.size <= max_size
+  claim @unfinished is none or @mode is :hangul
 
 // Returns a field that holds `text`, with any decomposed syllables put together.
 pub fn Field.new(text: Str) -> Field fails Refusal {
@@ -21,7 +26,7 @@ pub fn Field.new(text: Str) -> Field fails Refusal {
   Field { before: chars }
 }
 
-pub fn Field.settled_text(self) -> Text { Text.from_chars(@before) }
+pub fn Field.settled_text(self) -> Text { Text.from_chars(@before + @after) }
 
 pub fn Field.unfinished_text(self) -> Text {
   if @unfinished is some(block) { "{block.char()}" } else { "" }
@@ -32,32 +37,43 @@ pub fn Field.up_to_cursor(self) -> List<Char> {
   if @unfinished is some(block) { @before + [block.char()] } else { @before }
 }
 
-fn Field.is_full(self) -> Bool { @up_to_cursor().size >= max_size }
+fn Field.is_full(self) -> Bool { @up_to_cursor().size + @after.size >= max_size }
 
 pub spec fn spelled(text: [Char]) -> [Char] { text.flat_map(char => hangul.spelling(char)) }
 
 // ## Typing
 
-// A space, a digit or a punctuation mark.
-fn is_symbol(key: Char) -> Bool { key is ' '..='~' and key is not 'a'..='z' | 'A'..='Z' }
+// Spaces, digits and punctuation can be typed with either alphabet.
+fn Mode.has_key(self, key: Char) -> Bool {
+  is_latin = key is 'a'..='z' | 'A'..='Z'
+  is_ascii = key is ' '..='~'
+  match self {
+    :hangul => Letter.of(key) is not none or (is_ascii and not is_latin)
+    :latin => is_ascii
+    :cursor => false
+  }
+}
 
 pub fn Field.type_key(edit self, key: Char) fails Refusal {
-  // Spelled out, the text gains exactly this key.
+  // Spelled out, the text gains exactly this key, at the cursor.
   claim if succeeds {
     spelled(@up_to_cursor()) == spelled(old @up_to_cursor()) + [key]
   }
 
+  claim @after == old @after and @mode == old @mode
   claim if fails { identical(self, old self) }
-  claim if (Letter.of(key) is not none or is_symbol(key)) and not old @is_full() { succeeds }
+  claim if @mode.has_key(key) and not old @is_full() { succeeds }
 
+  if not @mode.has_key(key) { fail Refusal.bad_key }
   if Letter.of(key) is some(letter) { return @type_letter(letter) }
-  if not is_symbol(key) { fail Refusal.bad_key }
   if @is_full() { fail Refusal.field_full }
   @settle()
   @before.push(key)
 }
 
 fn Field.type_letter(edit self, letter: Letter) fails Refusal {
+  proved require @mode is :hangul
+
   composed = composer.add_letter(@unfinished, letter)
   starts_block = @unfinished is none or composed.settled is not none
   if starts_block and @is_full() { fail Refusal.field_full }
@@ -76,6 +92,8 @@ fn Field.type_letter(edit self, letter: Letter) fails Refusal {
 }
 
 pub fn Field.backspace(edit self) {
+  claim @after == old @after
+
   // In an unfinished syllable, it removes the last letter and nothing else.
   claim if old @unfinished is not none {
     spec keys = spelled(old @up_to_cursor())
@@ -103,4 +121,37 @@ pub fn Field.settle(edit self) {
   claim @before == old @up_to_cursor() and @unfinished is none
 
   if @unfinished.take() is some(block) { @before.push(block.char()) }
+}
+
+// ## Modes and the cursor
+
+// Asking for the mode that the field is in does nothing, so it doesn't break up a syllable.
+pub fn Field.set_mode(edit self, mode: Mode) {
+  // No character is lost or doubled, and the cursor stays where it was.
+  claim @up_to_cursor() == old @up_to_cursor() and @after == old @after
+  claim @mode == mode
+
+  if mode == @mode { return }
+  @settle()
+  @mode = mode
+}
+
+pub type Move = left | right | home | end
+
+pub fn Field.move_cursor(edit self, move: Move) fails Refusal {
+  claim @up_to_cursor() + @after == old @up_to_cursor() + old @after
+  claim succeeds == (old @mode is :cursor)
+  claim if fails { identical(self, old self) }
+
+  if @mode is not :cursor { fail Refusal.wrong_mode }
+  text = @before + @after
+  cursor = match move {
+    :left => max(@before.size - 1, 0)
+    :right => min(@before.size + 1, text.size)
+    :home => 0
+    :end => text.size
+  }
+
+  @before = text[..cursor]
+  @after = text[cursor..]
 }

@@ -3,7 +3,9 @@ fn Field.type_all(edit self, keys: Str) {
 }
 
 // The text, with the unfinished syllable in brackets at the cursor.
-fn Field.picture(self) -> Text { "{Text.from_chars(@before)}[{@unfinished_text()}]" }
+fn Field.picture(self) -> Text {
+  "{Text.from_chars(@before)}[{@unfinished_text()}]{Text.from_chars(@after)}"
+}
 
 test "a digit, a space or a punctuation mark settles the syllable" {
   var field = Field.new("")
@@ -41,4 +43,59 @@ test "the last syllable that fits can be finished, but nothing can follow it" {
 
   field.settle()
   expect field.type_key('ㄱ') fails :field_full
+}
+
+test "leaving Hangul settles the syllable once, however often the mode changes" {
+  var field = Field.new("")
+  field.type_all("ㅎㅏㄴ")
+  field.set_mode(:hangul)
+  expect field.picture() == "[한]"
+
+  field.set_mode(each(Mode.all.filter(mode => mode != :hangul)))
+  field.set_mode(each(Mode.all))
+  field.set_mode(:hangul)
+  field.type_all("ㅏ")
+  expect field.picture() == "한[ㅏ]"
+}
+
+test "Latin letters are typed only in their mode" {
+  var field = Field.new("")
+  field.set_mode(:latin)
+  field.type_all("SNL 9")
+  expect field.type_key('ㄱ') fails :bad_key
+  expect field.move_cursor(:left) fails :wrong_mode
+
+  field.set_mode(:cursor)
+  expect field.type_key('a') fails :bad_key
+  expect field.picture() == "SNL 9[]"
+}
+
+test "the cursor stops at each end, and text is edited where it is" {
+  var field = Field.new("무도")
+  field.set_mode(:cursor)
+  moves: List<(Move, Text)> = [
+    (:right, "무도[]"),
+    (:home, "[]무도"),
+    (:left, "[]무도"),
+    (:right, "무[]도"),
+    (:end, "무도[]"),
+    (:left, "무[]도"),
+  ]
+  for (move, picture) in moves {
+    field.move_cursor(move)
+    expect field.picture() == picture
+  }
+
+  field.backspace()
+  field.set_mode(:hangul)
+  field.type_all("ㅁㅜㅎㅏㄴ")
+  expect field.picture() == "무[한]도"
+}
+
+test "the text after the cursor counts toward a full field" {
+  var field = Field.new("a".repeat(500))
+  field.set_mode(:cursor)
+  field.move_cursor(:home)
+  field.set_mode(:latin)
+  expect field.type_key('b') fails :field_full
 }

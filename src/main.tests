@@ -43,6 +43,20 @@ test "letters become syllables, and closing the field settles the last" with sce
   })
 }
 
+test "a reply says which mode the field is in, and where its cursor is" with scenarios {
+  with_server(() => {
+    latin = ask("tv", ["open", "type ㅅ", "type ㅛ", "mode latin", "type T", "type V"])
+    expect latin.mode == "latin" and latin.settled == "쇼TV" and latin.cursor == 3
+    expect ask("tv", ["left"]).error == "wrong_mode"
+
+    middle = ask("tv", ["mode cursor", "home", "right", "mode hangul", "type ㅋ"])
+    expect middle.settled == "쇼TV" and middle.unfinished == "ㅋ" and middle.cursor == 1
+
+    closed = ask("tv", ["close"])
+    expect closed.mode == "closed" and closed.settled == "쇼ㅋTV"
+  })
+}
+
 test "apps that type at the same time each have their own field" with scenarios {
   with_server(() => {
     keys = ["ㄱ", "ㄴ", "ㄷ"]
@@ -70,6 +84,7 @@ test "a line that isn't a command gets the field once more, and a close" with sc
   line = each(
     concat(["hello"]),
     concat(["type ㄱㅏ"]),
+    concat(["mode greek"]),
     concat(["close now"]),
     [],
     [0xff],

@@ -1,8 +1,15 @@
 // What goes over the wire: a request is a line of text, and a reply is a line of JSON.
 import json { Json }
+import ./field { Mode, Move }
 import ./refusal { Refusal }
 
-pub type Request = open(Text) | close | type_key(Char) | backspace
+pub type Request =
+  | open(Text)
+  | close
+  | type_key(Char)
+  | backspace
+  | set_mode(Mode)
+  | move_cursor(Move)
 
 // Returns none for a line that isn't a command.
 pub fn parse_request(line: [u8]) -> Request? {
@@ -15,12 +22,20 @@ pub fn parse_request(line: [u8]) -> Request? {
     }
     ("space", none) => :type_key(' ')
     ("backspace", none) => :backspace
+    ("mode", some(name)) => :set_mode(try Mode.from_name(name))
+    (word, none) => :move_cursor(try Move.from_name(word))
     else => none
   }
 }
 
 // The defaults are what an app is told when it has no field open.
-pub data Reply is Json { error: Text? = none, settled: Text = "", unfinished: Text = "" }
+pub data Reply is Json {
+  error: Text? = none,
+  mode: Text = "closed",
+  settled: Text = "",
+  unfinished: Text = "",
+  cursor: Size = 0,  // how many characters of `settled` come before `unfinished`
+}
 
 pub fn Reply.with_error(take self, refusal: Refusal) -> Reply {
   Reply { ..self, error: refusal.name }

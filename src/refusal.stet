@@ -1,6 +1,7 @@
 // Why a request was refused. A reply's `error` is the name of the case.
 pub type Refusal =
   | not_open     // No field is open.
+  | wrong_mode   // The command belongs to another mode.
   | bad_key      // That character can't be typed in this mode.
   | bad_text     // The text has a control character.
   | field_full   // The text would be longer than a field holds.

@@ -27,10 +27,12 @@ fn Session.carry_out(edit self, request: Request) -> Reply fails Refusal {
     :close => {
       var closed = @field.take() else fail Refusal.not_open
       closed.settle()
-      return show(closed)
+      return Reply { ..show(closed), mode: "closed" }
     }
     :type_key(key) => @open_field().type_key(key)
     :backspace => @open_field().backspace()
+    :set_mode(mode) => @open_field().set_mode(mode)
+    :move_cursor(move) => @open_field().move_cursor(move)
   }
 
   show(@open_field())
@@ -39,5 +41,10 @@ fn Session.carry_out(edit self, request: Request) -> Reply fails Refusal {
 fn Session.open_field(self) -> edit Field fails Refusal { @field else fail Refusal.not_open }
 
 fn show(field: Field) -> Reply {
-  Reply { settled: field.settled_text(), unfinished: field.unfinished_text() }
+  Reply {
+    mode: field.mode.name,
+    settled: field.settled_text(),
+    unfinished: field.unfinished_text(),
+    cursor: field.before.size,
+  }
 }
