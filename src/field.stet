@@ -1,7 +1,7 @@
 // A text field, and what each key does to it.
 import unicode
 import ./composer
-import ./hangul { Block }
+import ./hangul { Block, spelled }
 import ./letters { Letter }
 import ./refusal { Refusal }
 
@@ -38,8 +38,6 @@ pub fn Field.up_to_cursor(self) -> List<Char> {
 }
 
 fn Field.is_full(self) -> Bool { @up_to_cursor().size + @after.size >= max_size }
-
-pub spec fn spelled(text: [Char]) -> [Char] { text.flat_map(char => hangul.spelling(char)) }
 
 // ## Typing
 

@@ -62,6 +62,8 @@ pub fn spelling(char: Char) -> List<Char> {
   if Block.of(char) is some(block) { block.letters() } else { [char] }
 }
 
+pub spec fn spelled(text: [Char]) -> [Char] { text.flat_map(char => spelling(char)) }
+
 // The character on the screen stands for exactly the letters of its block.
 pub proof fn char_shows_block(block: Block) {
   claim Block.of(block.char()) == block

@@ -1,0 +1,73 @@
+// Decides whether what was typed matches one title. Both are spelled out as keys first, so it makes
+// no difference which syllable a consonant is attached to: 뭏 is ㅁㅜㅎ, which is how 무한 begins.
+import unicode
+import ./hangul { Block }
+import ./letters { Final, Letter }
+
+// ## Keys
+
+// The keys that a search compares, with no spaces, punctuation, accents or capitals.
+pub fn search_keys(text: [Char]) -> List<Char> { text.flat_map(char => char_keys(char)) }
+
+fn char_keys(char: Char) -> List<Char> { hangul.spelling(char).flat_map(key => simplify(key)) }
+
+// Whatever can't be typed, such as an emoji or a Chinese character, counts for nothing.
+fn simplify(key: Char) -> List<Char> {
+  if Letter.of(key) is not none { return [key] }
+  if Final.all.first_where(final => final.char == key) is some(pair) { return pair.letters() }
+  if unicode.is_punctuation_or_symbol(key) { return [] }  // or ™ would become "tm"
+  unicode.nfkd("{key}").lower_ascii().char_list().filter(char => char is 'a'..='z' | '0'..='9')
+}
+
+// ## Titles
+
+// One of a title's keys. Each is an initial, apart from the vowel and the final of a Hangul block.
+pub data Stroke { key: Char, is_initial: Bool }
+
+pub fn strokes_of(title: [Char]) -> List<Stroke> {
+  var strokes = List<Stroke>()
+  for char in title {
+    is_block = Block.of(char) is not none
+    for i, key in char_keys(char) {
+      strokes.push(Stroke { key, is_initial: i == 0 or not is_block })
+    }
+  }
+
+  strokes
+}
+
+// Whether the keys match the title from the stroke at `start`. Each syllable may be typed in full
+// or as just its initial, and the last may be typed in part.
+pub fn matches_at(strokes: [Stroke], start: Size, keys: [Char]) -> Bool {
+  require start <= strokes.size
+
+  var at = start
+  for key in keys {
+    is_after_initial = at > start and strokes[at - 1].is_initial
+    if is_after_initial and at < strokes.size and strokes[at].key != key {
+      at = next_initial(strokes, at)
+    }
+
+    if at == strokes.size or strokes[at].key != key { return false }
+    at += 1
+  }
+
+  true
+}
+
+// Returns the size of `strokes` if there are no more initials.
+fn next_initial(strokes: [Stroke], from: Size) -> Size {
+  var at = from
+  while at < strokes.size and not strokes[at].is_initial { at += 1 }
+  at
+}
+
+// Whether the keys match from the start of any character of the title.
+pub fn matches_anywhere(strokes: [Stroke], keys: [Char]) -> Bool {
+  first = keys.first() else return true
+  for at, stroke in strokes {
+    if stroke.key == first and stroke.is_initial and matches_at(strokes, at, keys) { return true }
+  }
+
+  false
+}

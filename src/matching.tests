@@ -1,0 +1,80 @@
+fn finds(typed: Str, title: Str) -> Bool {
+  matches_anywhere(strokes_of(title.char_list()), search_keys(typed.char_list()))
+}
+
+test "a title is found by partial syllables, by initials, or by both" {
+  expect finds(each("", "ㅁ", "무", "뭏", "무하", "무한ㄷ", "무한돚", "무한도전"), "무한도전")
+  expect finds(each("ㅁㅎ", "ㅁㅎㄷㅈ", "ㅁ한ㄷ전", "뭏ㄷㅈ", "도저", "ㄷㅈ"), "무한도전")
+}
+
+test "other letters don't find it" {
+  expect not finds(each("모", "묵", "무항", "ㅁㄷ", "ㅎㅁ", "무한도전2", "무하도"), "무한도전")
+}
+
+test "a match starts where a character does" {
+  expect not finds(each("ㄴ", "ㅜ", "ㄴ도"), "무한도전")
+}
+
+// A pair of letters may be half typed, or may belong to two syllables.
+expect finds("고", "괜찮아") and finds("괜찬", "괜찮아")
+expect finds("닭", "달그림자") and finds("달ㄱ", "닭강정")
+
+// A double consonant is a letter of its own.
+expect finds("ㄲ", "꽃보다 남자") and not finds("ㄱ", "꽃보다 남자")
+
+// A title may have letters that aren't in a syllable.
+expect finds("왘ㅋ", "와ㅋㅋ") and finds("ㄱㅅㅎ", "ㄳ해요")
+
+// Spaces, punctuation, accents and capitals make no difference.
+expect finds("나혼자", "나 혼자 산다") and finds("무 한", "무한도전")
+expect finds("1ㅂ2ㅇ", "1박 2일") and finds("놀면뭐하니", "놀면 뭐하니?")
+expect finds("snl코", "SNL 코리아") and finds("POKEM", "Pokémon")
+expect finds("시즌ii", "시즌Ⅱ") and finds("lego무비", "LEGO™ 무비") and finds("서유", "新 서유기")
+
+// ## A plain version
+
+// Each syllable is written out by hand, and every way of shortening the title is tried.
+table Piece | char: Char | keys: Str {
+  ga        | '가'       | "ㄱㅏ"
+  gag       | '각'       | "ㄱㅏㄱ"
+  gags      | '갃'       | "ㄱㅏㄱㅅ"
+  go        | '고'       | "ㄱㅗ"
+  gwa       | '과'       | "ㄱㅗㅏ"
+  sa        | '사'       | "ㅅㅏ"
+  g         | 'ㄱ'       | "ㄱ"
+  s         | 'ㅅ'       | "ㅅ"
+  latin     | 'A'        | "a"
+  space     | ' '        | ""
+}
+
+fn plain_matches(typed: Str, title: [Piece]) -> Bool {
+  piece = title.first() else return typed.is_empty()
+  if piece.keys.starts_with(typed) { return true }
+  [piece.keys, piece.keys.first_bytes(3)].any(form => {
+    typed.strip_prefix(form) is some(rest) and plain_matches(rest, title[1..])
+  })
+}
+
+// Returns every list of up to three pieces.
+fn short_texts() -> List<List<Piece>> {
+  var texts: List<List<Piece>> = [[]]
+  for _ in 0..3 {
+    longer = texts.flat_map(text => Piece.all.map(piece => text + [piece]))
+    texts = [[]] + longer
+  }
+
+  texts
+}
+
+test "matching agrees with the plain version on all short texts" {
+  set_time_limit(120s)
+  texts = short_texts()
+  for typed in texts {
+    keys = search_keys(typed.map(piece => piece.char))
+    plain_keys = typed.map(piece => piece.keys).join("")
+    for title in texts {
+      expected = [0, 1, 2, 3].any(i => i <= title.size and plain_matches(plain_keys, title[i..]))
+      expect matches_anywhere(strokes_of(title.map(piece => piece.char)), keys) == expected
+    }
+  }
+}
