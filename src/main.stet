@@ -1,26 +1,32 @@
-// korean-entry --listen HOST:PORT
+// korean-entry --listen HOST:PORT --catalog FILE
 //
-// Turns a television remote's keys into Korean text. README.md describes the protocol.
+// Turns a television remote's keys into Korean text, and suggests program titles. README.md
+// describes the protocol.
 
 import cli
+import io
 import net
 import tasks
 import server/listener
+import ./catalog { Catalog }
 import ./talk
 
 data Options is cli.Cli {
   listen: net.Address,  // where apps connect
+  catalog: cli.File,    // the titles, in UTF-8 with one on each line
 }
 
 // The exit code is 2 for a bad option, and 1 for any other failure.
 fn main() {
-  Options { listen: address } = cli.read<Options>("korean-entry")
+  options = cli.read<Options>("korean-entry")
+  catalog = Catalog.parse(io.read_text(options.catalog.path()))
+  address = options.listen
   has_listened = listener.serve(
     address.host,
     address.port,
     talk.options,
     port => Console.line("listening on {address.line_with_port(port)}"),
-    connection => talk.handle_connection(edit connection),
+    connection => talk.handle_connection(edit connection, catalog),
     talk.send_goodbye,
   )
   if not has_listened { tasks.quit(1) }

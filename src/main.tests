@@ -4,8 +4,15 @@ import tasks
 import server/scenarios { checkpoint, send_sigterm, wait, write_bytes }
 import ./protocol { Reply }
 
+const titles = "무한도전\n무사\n정도전\n런닝맨\n"
+
 fn with_server(scenario: fn()) {
-  scenarios.run(main, settings: ["--listen", "127.0.0.1:8090"], scenario)
+  scenarios.run(
+    main,
+    settings: ["--listen", "127.0.0.1:8090", "--catalog", "titles.txt"],
+    files: [("titles.txt", titles)],
+    scenario,
+  )
 }
 
 // Sends requests on the named connection, which stays open, and returns the last one's reply.
@@ -54,6 +61,19 @@ test "a reply says which mode the field is in, and where its cursor is" with sce
 
     closed = ask("tv", ["close"])
     expect closed.mode == "closed" and closed.settled == "쇼ㅋTV"
+  })
+}
+
+test "every reply has the matches, even a refusal" with scenarios {
+  with_server(() => {
+    expect ask("tv", ["open"]).total == 4
+    expect ask("tv", ["type ㅁ"]).matches == ["무사", "무한도전", "런닝맨"]
+    expect ask("tv", ["type ㅜ", "type ㅎ"]).matches == ["무한도전"]
+    expect ask("tv", ["left"]).matches == ["무한도전"]
+    expect ask("tv", ["open", "type ㄷ", "type ㅈ"]).matches == ["정도전", "무한도전"]
+    expect write_bytes("tv", "type ㅋ\n", 1s).bytes().utf8_lossy()
+      == `{"mode":"hangul","settled":"ㄷㅈ","unfinished":"ㅋ","cursor":2,"matches":[],"total":0}`
+        + "\n"
   })
 }
 

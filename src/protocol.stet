@@ -34,7 +34,9 @@ pub data Reply is Json {
   mode: Text = "closed",
   settled: Text = "",
   unfinished: Text = "",
-  cursor: Size = 0,  // how many characters of `settled` come before `unfinished`
+  cursor: Size = 0,          // how many characters of `settled` come before `unfinished`
+  matches: List<Text> = [],  // one page of the titles that match
+  total: Size = 0,           // how many match in all
 }
 
 pub fn Reply.with_error(take self, refusal: Refusal) -> Reply {

@@ -1,6 +1,7 @@
 // Handles one connection: it reads each line, and sends the session's reply.
 import net
 import server/listener
+import ./catalog { Catalog }
 import ./protocol { Reply }
 import ./session { Session }
 
@@ -15,17 +16,17 @@ pub const options: listener.Options = listener.Options {
   memory_per_connection: 64 << 10,
 }
 
-pub fn handle_connection(edit connection: listener.Connection) {
+pub fn handle_connection(edit connection: listener.Connection, catalog: Catalog) {
   var session = Session.new()
   loop {
     connection.mark_idle()  // A shutdown doesn't wait for a connection that is between requests.
     line = connection.read_line(max_line_size) catch :too_long { break }
     request = protocol.parse_request(line) else break
-    connection.send(session.answer(request).line())
+    connection.send(session.answer(request, catalog).line())
   }
 
   // A bad line closes the connection, since the client may be speaking some other protocol.
-  connection.send(session.refuse(:bad_request).line())
+  connection.send(session.refuse(:bad_request, catalog).line())
 }
 
 // The listener calls this whenever a connection ends, unless handle_connection returned normally.

@@ -1,20 +1,22 @@
 // A short check of the built server, on real sockets. It runs in an empty folder, with the
 // program's path in PROGRAM and a free port in PORT.
 import exec
+import io
 import net
 import settings
 
 fn main() {
   program = Env.get("PROGRAM") else panic("PROGRAM isn't set")
   port = settings.port("PORT") else panic("PORT isn't set")
-  command = exec.any_program(program, ["--listen", "127.0.0.1:{port}"])
+  io.save("titles.txt", "가요무대\n")
+  command = exec.any_program(program, ["--listen", "127.0.0.1:{port}", "--catalog", "titles.txt"])
   :started(server) = exec.start(command, exec.Start { output: :pipe, error: :inherit })
     else panic("the server didn't start")
   if Exec.stream(server, :output)?.next() is none { panic("the server didn't start") }
 
   app = net.connect("127.0.0.1", port)
   app.add("open 가\n".bytes)
-  if not (app.next() else []).contains(`"settled":"가"`) { panic("wrong reply") }
+  if not (app.next() else []).contains(`"matches":["가요무대"]`) { panic("wrong reply") }
 
   if exec.stop(server, :term, 10s) is not :exited(0) { panic("the server didn't stop cleanly") }
 }

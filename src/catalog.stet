@@ -1,0 +1,60 @@
+// The titles that can be suggested, and the order that they're suggested in.
+import unicode
+import ./field { Field }
+import ./matching { Stroke }
+import ./refusal { Refusal }
+
+// `text` is as the catalog gives it, so that an app can look the title up by it.
+pub type Title { pub readonly text: Text, strokes: List<Stroke> }
+
+// The shortest titles are first, so one that's typed in full isn't buried under its sequels.
+pub type Catalog { pub readonly titles: List<Title> }
+
+pub data UnfitTitle { line_number: Int, reason: Refusal }
+
+pub UnfitTitle is Shown {
+  fn text(self) -> LogLine {
+    if @reason is :field_full {
+      "line {@line_number} of the catalog has over {field.max_size} characters"
+    } else {
+      "line {@line_number} of the catalog has a control character"
+    }
+  }
+}
+
+// Reads a title from each line, and skips blank lines and repeats.
+pub fn Catalog.parse(text: Str) -> Catalog fails UnfitTitle {
+  var titles = List<Title>(), seen = Set<Text>()
+  for index, line in text.trim_prefix("\u{feff}").lines() {
+    title = unicode.trim(line)
+
+    // A title has to fit in a field, since it goes there when it's chosen.
+    filled = Field.new(title) catch reason { fail UnfitTitle { line_number: index + 1, reason } }
+    if title.is_empty() or not seen.add(filled.settled_text()) { continue }
+    titles.push(Title { text: title, strokes: matching.strokes_of(filled.before) })
+  }
+
+  titles.sort_by_int(title => title.strokes.size)
+  Catalog { titles }
+}
+
+// Returns the position of every title that matches the field, with those that match from their
+// start first.
+//
+// The text after the cursor is looked for separately, anywhere in the title, so that a title stays
+// among the matches while a gap in the middle of it is being filled.
+pub fn Catalog.search(self, field: Field) -> List<Size> {
+  typed = matching.search_keys(field.up_to_cursor())
+  rest = matching.search_keys(field.after)
+  var from_start = List<Size>(), from_inside = List<Size>()
+  for position, title in @titles {
+    if not matching.matches_anywhere(title.strokes, rest) { continue }
+    if matching.matches_at(title.strokes, 0, typed) {
+      from_start.push(position)
+    } else if matching.matches_anywhere(title.strokes, typed) {
+      from_inside.push(position)
+    }
+  }
+
+  from_start + from_inside
+}
