@@ -7,13 +7,14 @@ import ./refusal { Refusal }
 
 pub const max_size = 500  // in characters, counting the unfinished one
 
-pub type Mode = hangul | latin | cursor
+pub type Mode = hangul | latin | cursor | choose
 
 pub type Field {
   pub readonly mode: Mode = :hangul,
   pub readonly before: List<Char>,         // the settled text before the cursor
   pub readonly unfinished: Block? = none,  // which is shown at the cursor
   pub readonly after: List<Char> = [],     // the settled text after the cursor
+  pub readonly highlight: Size = 0,        // which of the matches is highlighted, while choosing
 }
   claim @before.size + (if @unfinished is none { 0 } else { 1 }) + @after.size <= max_size
   claim @unfinished is none or @mode is :hangul
@@ -48,7 +49,7 @@ fn Mode.has_key(self, key: Char) -> Bool {
   match self {
     :hangul => Letter.of(key) is not none or (is_ascii and not is_latin)
     :latin => is_ascii
-    :cursor => false
+    :cursor | :choose => false
   }
 }
 
@@ -89,7 +90,9 @@ fn Field.type_letter(edit self, letter: Letter) fails Refusal {
   @unfinished = composed.unfinished
 }
 
-pub fn Field.backspace(edit self) {
+pub fn Field.backspace(edit self) fails Refusal {
+  claim succeeds == (old @mode is not :choose)
+  claim if fails { identical(self, old self) }
   claim @after == old @after
 
   // In an unfinished syllable, it removes the last letter and nothing else.
@@ -99,10 +102,11 @@ pub fn Field.backspace(edit self) {
   }
 
   // Otherwise it removes a whole character, if there is one.
-  claim if old @unfinished is none {
+  claim if succeeds and old @unfinished is none {
     @up_to_cursor() == (old @before)[..max((old @before).size - 1, 0)]
   }
 
+  if @mode is :choose { fail Refusal.wrong_mode }
   if @unfinished is some(block) {
     proof hangul.char_shows_block(block)
     @unfinished = composer.remove_letter(block)
@@ -132,6 +136,7 @@ pub fn Field.set_mode(edit self, mode: Mode) {
   if mode == @mode { return }
   @settle()
   @mode = mode
+  @highlight = 0
 }
 
 pub type Move = left | right | home | end
@@ -152,4 +157,18 @@ pub fn Field.move_cursor(edit self, move: Move) fails Refusal {
 
   @before = text[..cursor]
   @after = text[cursor..]
+}
+
+pub type Direction = up | down
+
+// The highlight stops at the first match and at the last.
+pub fn Field.move_highlight(edit self, direction: Direction, match_count: Size) fails Refusal {
+  claim identical(self, Field { ..old self, highlight: @highlight })
+  claim if fails { identical(self, old self) }
+
+  if @mode is not :choose { fail Refusal.wrong_mode }
+  match direction {
+    :up => if @highlight > 0 { @highlight -= 1 }
+    :down => if @highlight + 1 < match_count { @highlight += 1 }
+  }
 }

@@ -77,6 +77,18 @@ test "every reply has the matches, even a refusal" with scenarios {
   })
 }
 
+test "a title is chosen by its initials" with scenarios {
+  with_server(() => {
+    choosing =
+      ask("tv", ["open", "type ㄷ", "type ㅈ", "mode choose", "down", "down", "up", "down"])
+    expect choosing.settled == "ㄷㅈ" and choosing.highlight == 1
+
+    chosen = ask("tv", ["select"])
+    expect chosen.chosen == "무한도전" and chosen.settled == "무한도전"
+    expect chosen.mode == "hangul" and chosen.cursor == 4 and chosen.highlight is none
+  })
+}
+
 test "apps that type at the same time each have their own field" with scenarios {
   with_server(() => {
     keys = ["ㄱ", "ㄴ", "ㄷ"]

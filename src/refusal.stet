@@ -5,5 +5,6 @@ pub type Refusal =
   | bad_key      // That character can't be typed in this mode.
   | bad_text     // The text has a control character.
   | field_full   // The text would be longer than a field holds.
+  | no_match     // There's no title to choose.
   | bad_request  // The line isn't a command. The connection is then closed.
   | busy         // The server has no room for the connection, which is then closed.
