@@ -4,6 +4,7 @@
 // describes the protocol.
 
 import cli
+import cores
 import io
 import net
 import tasks
@@ -21,13 +22,17 @@ fn main() {
   options = cli.read<Options>("korean-entry")
   catalog = Catalog.parse(io.read_text(options.catalog.path()))
   address = options.listen
-  has_listened = listener.serve(
-    address.host,
-    address.port,
-    talk.options,
-    port => Console.line("listening on {address.line_with_port(port)}"),
-    connection => talk.handle_connection(edit connection, catalog),
-    talk.send_goodbye,
-  )
-  if not has_listened { tasks.quit(1) }
+
+  // Each key searches the whole catalog, and apps share nothing else, so every core serves some.
+  cores.each(cores.count(), _ => {
+    has_listened = listener.serve(
+      address.host,
+      address.port,
+      talk.options,
+      port => Console.line("listening on {address.line_with_port(port)}"),
+      connection => talk.handle_connection(edit connection, catalog),
+      talk.send_goodbye,
+    )
+    if not has_listened { tasks.quit(1) }
+  })
 }
