@@ -1,11 +1,15 @@
 // The titles that can be suggested, and the order that they're suggested in.
 import unicode
 import ./field { Field }
-import ./matching { Stroke }
+import ./hangul { spelled }
+import ./matching { Stroke, is_prefix, keys_of, simplified }
 import ./refusal { Refusal }
 
 // `text` is as the catalog gives it, so that an app can look the title up by it.
 pub type Title { pub readonly text: Text, strokes: List<Stroke> }
+  claim keys_of(@strokes) == simplified(title_keys(@text))
+
+spec fn title_keys(text: Str) -> [Char] { spelled(unicode.nfc(text).char_list()) }
 
 // The shortest titles are first, so one that's typed in full isn't buried under its sequels.
 pub type Catalog { pub readonly titles: List<Title> }
@@ -38,16 +42,36 @@ pub fn Catalog.parse(text: Str) -> Catalog fails UnfitTitle {
   Catalog { titles }
 }
 
+spec fn is_being_typed(title: Title, field: Field) -> Bool {
+  field.after.is_empty() and is_prefix(spelled(field.up_to_cursor()), title_keys(title.text))
+}
+
 // Returns the position of every title that matches the field, with those that match from their
 // start first.
 //
 // The text after the cursor is looked for separately, anywhere in the title, so that a title stays
 // among the matches while a gap in the middle of it is being filled.
 pub fn Catalog.search(self, field: Field) -> List<Size> {
+  // A title that's being typed correctly is among the matches. Only the order of the keys counts,
+  // and not the syllables that they've been put in.
+  claim every position, title in @titles {
+    if is_being_typed(title, field) { result.has(position) }
+  }
+
   typed = matching.search_keys(field.up_to_cursor())
   rest = matching.search_keys(field.after)
   var from_start = List<Size>(), from_inside = List<Size>()
   for position, title in @titles {
+    invariant every done in 0..position {
+      if is_being_typed(@titles[done], field) { from_start.has(done) }
+    }
+
+    prove if is_being_typed(title, field) {
+      rest.is_empty() and is_prefix(typed, keys_of(title.strokes))
+    } by {
+      matching.simplifying_keeps_prefix(spelled(field.up_to_cursor()), title_keys(title.text))
+    }
+
     if not matching.matches_anywhere(title.strokes, rest) { continue }
     if matching.matches_at(title.strokes, 0, typed) {
       from_start.push(position)

@@ -1,13 +1,26 @@
 // Decides whether what was typed matches one title. Both are spelled out as keys first, so it makes
 // no difference which syllable a consonant is attached to: 뭏 is ㅁㅜㅎ, which is how 무한 begins.
 import unicode
-import ./hangul { Block }
+import ./hangul { Block, spelled }
 import ./letters { Final, Letter }
 
 // ## Keys
 
 // The keys that a search compares, with no spaces, punctuation, accents or capitals.
-pub fn search_keys(text: [Char]) -> List<Char> { text.flat_map(char => char_keys(char)) }
+pub fn search_keys(text: [Char]) -> List<Char> {
+  claim result == simplified(spelled(text))
+
+  var keys = List<Char>()
+  for at, char in text {
+    invariant keys == simplified(spelled(text[..at]))
+
+    keys.append(char_keys(char))
+  }
+
+  keys
+}
+
+pub spec fn simplified(keys: [Char]) -> [Char] { keys.flat_map(key => simplify(key)) }
 
 fn char_keys(char: Char) -> List<Char> { hangul.spelling(char).flat_map(key => simplify(key)) }
 
@@ -19,14 +32,30 @@ fn simplify(key: Char) -> List<Char> {
   unicode.nfkd("{key}").lower_ascii().char_list().filter(char => char is 'a'..='z' | '0'..='9')
 }
 
+pub proof fn simplifying_keeps_prefix(part: [Char], whole: [Char]) {
+  claim if is_prefix(part, whole) { is_prefix(simplified(part), simplified(whole)) }
+
+  if is_prefix(part, whole) { prove whole == part + whole[part.size..] }
+}
+
 // ## Titles
 
 // One of a title's keys. Each is an initial, apart from the vowel and the final of a Hangul block.
 pub data Stroke { key: Char, is_initial: Bool }
 
+pub spec fn keys_of(strokes: [Stroke]) -> [Char] { strokes.map(stroke => stroke.key) }
+
+pub spec fn is_prefix(part: [Char], whole: [Char]) -> Bool {
+  part.size <= whole.size and whole[..part.size] == part
+}
+
 pub fn strokes_of(title: [Char]) -> List<Stroke> {
+  claim keys_of(result) == simplified(spelled(title))
+
   var strokes = List<Stroke>()
-  for char in title {
+  for at, char in title {
+    invariant keys_of(strokes) == simplified(spelled(title[..at]))
+
     is_block = Block.of(char) is not none
     for i, key in char_keys(char) {
       strokes.push(Stroke { key, is_initial: i == 0 or not is_block })
@@ -41,8 +70,14 @@ pub fn strokes_of(title: [Char]) -> List<Stroke> {
 pub fn matches_at(strokes: [Stroke], start: Size, keys: [Char]) -> Bool {
   require start <= strokes.size
 
+  // Keys that spell the title so far always match.
+  spec is_spelled = is_prefix(keys, keys_of(strokes[start..]))
+  claim if is_spelled { result }
+
   var at = start
-  for key in keys {
+  for i, key in keys {
+    invariant if is_spelled { at == start + i }
+
     is_after_initial = at > start and strokes[at - 1].is_initial
     if is_after_initial and at < strokes.size and strokes[at].key != key {
       at = next_initial(strokes, at)
@@ -64,6 +99,8 @@ fn next_initial(strokes: [Stroke], from: Size) -> Size {
 
 // Whether the keys match from the start of any character of the title.
 pub fn matches_anywhere(strokes: [Stroke], keys: [Char]) -> Bool {
+  claim if keys.is_empty() { result }
+
   first = keys.first() else return true
   for at, stroke in strokes {
     if stroke.key == first and stroke.is_initial and matches_at(strokes, at, keys) { return true }
