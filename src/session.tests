@@ -1,3 +1,6 @@
+import random
+import ./hangul
+
 fn Session.ask(edit self, catalog: Catalog, lines: [Str]) -> Reply {
   var reply = Reply {}
   for line in lines {
@@ -53,4 +56,135 @@ test "choosing and editing don't mix" {
   expect session.ask(catalog, ["mode choose", "backspace"]).error == "wrong_mode"
   expect session.ask(catalog, ["type 1"]).error == "bad_key"
   expect session.ask(catalog, ["close"]).settled == "뉴"
+}
+
+// ## Typing a title
+
+type SyllableCode = Int where 0xac00 <= it <= 0xd7a3
+data Piece { code: SyllableCode, is_shortened: Bool, has_space: Bool, has_slip: Bool }
+type Pieces = List<Piece> where 1 <= it.size <= 6
+
+fn Piece.char(self) -> Char { Char.of(u32(@code)) else panic("not a character") }
+
+fn title_of(pieces: [Piece]) -> Text {
+  words = pieces.map(piece => "{piece.char()}{if piece.has_space { " " } else { "" }}")
+  words.join("").trim()
+}
+
+// Some syllables are typed as just their initial, and the spaces are left out. The other titles are
+// the beginnings and the endings of this one.
+test "a title stays on the page at every key, and never moves down it" (pieces: Pieces) {
+  title = title_of(pieces)
+  var titles = [title] + List.filled_by(pieces.size, i => title_of(pieces[..i]))
+  titles += List.filled_by(min(pieces.size, 4), i => title_of(pieces[i..]))
+  catalog = Catalog.parse(titles.join("\n"))
+
+  var session = Session.new()
+  var place = session.ask(catalog, ["open"]).matches.find(title) else panic("not suggested")
+  for piece in pieces {
+    keys = hangul.spelling(piece.char())
+    for key in keys.first_items(if piece.is_shortened { 1 } else { keys.size }) {
+      if piece.has_slip { _ = session.ask(catalog, ["type ㅎ", "backspace"]) }
+      reply = session.ask(catalog, ["type {key}"])
+      new_place = reply.matches.find(title) else panic("the title was lost")
+      expect new_place <= place
+      place = new_place
+    }
+  }
+
+  _ = session.ask(catalog, ["mode choose"])
+  for _ in 0..place { _ = session.ask(catalog, ["down"]) }
+  expect session.ask(catalog, ["select"]).chosen == title
+}
+
+// ## A plain version of the field
+
+const initials = "ㄱㄲㄴㄷㄸㄹㅁㅂㅃㅅㅆㅇㅈㅉㅊㅋㅌㅍㅎ"
+const medials = "ㅏ ㅐ ㅑ ㅒ ㅓ ㅔ ㅕ ㅖ ㅗ ㅗㅏ ㅗㅐ ㅗㅣ ㅛ ㅜ ㅜㅓ ㅜㅔ ㅜㅣ ㅠ ㅡ ㅡㅣ ㅣ"
+const finals = " ㄱ ㄲ ㄱㅅ ㄴ ㄴㅈ ㄴㅎ ㄷ ㄹ ㄹㄱ ㄹㅁ ㄹㅂ ㄹㅅ ㄹㅌ ㄹㅍ ㄹㅎ ㅁ ㅂ ㅂㅅ ㅅ ㅆ ㅇ ㅈ ㅊ ㅋ ㅌ ㅍ ㅎ"
+
+// Returns the one character that these letters make, if they make one.
+fn plain_block(letters: [Char]) -> Char? {
+  whole = Text.from_chars(letters)
+  if medials.split(' ').list().find(whole) is some(medial) { return Char.of(u32(0x314f + medial)) }
+  initial = try initials.char_list().find(try letters.first())
+  if letters.size == 1 { return letters[0] }
+
+  for cut in 2..=letters.size {
+    medial = medials.split(' ').list().find(Text.from_chars(letters[1..cut])) else continue
+    final = finals.split(' ').list().find(Text.from_chars(letters[cut..])) else continue
+    return Char.of(u32(0xac00 + 588 * initial + 28 * medial + final))
+  }
+
+  none
+}
+
+type PlainField {
+  mode: Text = "hangul",
+  text: List<Char> = [],
+  cursor: Int = 0,
+  letters: List<Char> = [],
+}
+
+fn PlainField.insert(edit self, char: Char) {
+  @text.insert(@cursor, char)
+  @cursor += 1
+}
+
+fn PlainField.settle(edit self, count: Int) {
+  if count > 0 {
+    @insert(plain_block(@letters[..count]) else panic("not a block"))
+  }
+
+  @letters.remove_range(0, count)
+}
+
+fn PlainField.type_letter(edit self, letter: Char) {
+  @letters.push(letter)
+  if plain_block(@letters) is not none { return }
+  starts_syllable =
+    initials.contains("{@letters[@letters.size - 2]}") and medials.contains("{letter}")
+  @settle(@letters.size - if starts_syllable { 2 } else { 1 })
+}
+
+fn PlainField.run(edit self, line: Str) {
+  match (@mode[..], line.words().list()) {
+    (_, ["mode", mode]) => if mode != @mode {
+      @settle(@letters.size)
+      @mode = mode
+    }
+    ("hangul" | "latin", ["type", "1"]) | ("latin", ["type", "a"]) => {
+      @settle(@letters.size)
+      @insert(line.char_list()[5])
+    }
+    ("hangul", ["type", key]) if key != "a" => @type_letter(key.char_list()[0])
+    ("hangul" | "latin" | "cursor", ["backspace"]) => if @letters.pop() is none and @cursor > 0 {
+      @cursor -= 1
+      _ = @text.remove(@cursor)
+    }
+    ("cursor", ["left"]) => @cursor = max(@cursor - 1, 0)
+    ("cursor", ["right"]) => @cursor = min(@cursor + 1, @text.size)
+    ("cursor", ["home"]) => @cursor = 0
+    ("cursor", ["end"]) => @cursor = @text.size
+    else => {}
+  }
+}
+
+const plain_commands: List<Text> = "ㄱㄹㅅㅂㅎㄸㅏㅗㅣㅡ1a".char_list().map(key => "type {key}") + [
+  "backspace", "left", "right", "home", "end", "down",
+  "mode hangul", "mode hangul", "mode hangul", "mode latin", "mode cursor", "mode choose",
+]
+
+test "a long session agrees with the plain version after every request" (seed: u64) {
+  catalog = Catalog.parse("가\n갈고리\n1a")
+  var session = Session.new(), plain = PlainField {}, rng = random.new(seed)
+  _ = session.ask(catalog, ["open"])
+  for _ in 0..200 {
+    line = rng.choice(plain_commands) else panic("no commands")
+    reply = session.ask(catalog, [line])
+    plain.run(line)
+    expect reply.settled == Text.from_chars(plain.text)
+    expect reply.unfinished.char_list().first() == plain_block(plain.letters)
+    expect reply.mode == plain.mode and reply.cursor == plain.cursor
+  }
 }
