@@ -7,6 +7,8 @@
   of them and the total, and the rest are reached in the mode for choosing.
 - **What does Backspace do just after a consonant has moved on?** It removes only the vowel, and the
   settled syllable stays settled: 간 and ㅏ make 가나, and Backspace leaves 가ㄴ, not 간.
+- **Is the catalog's order a ranking?** We assume not, and suggest shorter titles first, so that one
+  that's typed in full isn't buried under its sequels. If it's by popularity, that should win.
 
 ## Rules that must always hold
 1. Every letter that I type appears once, in the order that I typed it, however the syllables regroup.
@@ -18,3 +20,18 @@
    the previous syllable.
 6. When I choose a title, I get the one that was highlighted.
 7. A key that's refused changes nothing, and nobody else's keys change my field.
+
+## Other rules
+- Two consonants pair up only as a final, so ㄱ and ㅅ alone stay two initials. ㄱ twice is never ㄲ.
+- A double consonant is a letter of its own in a search too, so ㄱ doesn't find 꽃.
+- A settled syllable is never reopened, by Backspace or by coming back to `hangul`.
+- Asking for the current mode does nothing, and leaves the syllable unfinished.
+- A move or a Backspace at the edge of the text or of the matches does nothing, and isn't an error.
+- The highlight starts at the first match each time that the mode changes to `choose`.
+- The text after the cursor is matched separately, anywhere in the title.
+- A character that can't be typed, such as a Chinese one or an emoji, is ignored in a search. A field
+  with nothing to search for matches every title.
+- The text that `open` or `select` puts in a field is converted to NFC.
+- The catalog's blank lines, repeated titles, byte-order mark and space around a title are dropped.
+- The server exits with 1 if the catalog can't be read, isn't UTF-8, or has a title with a control
+  character or over 500 characters.
