@@ -34,8 +34,6 @@ fn simplify(key: Char) -> List<Char> {
 
 pub proof fn simplifying_keeps_prefix(part: [Char], whole: [Char]) {
   claim if is_prefix(part, whole) { is_prefix(simplified(part), simplified(whole)) }
-
-  if is_prefix(part, whole) { prove whole == part + whole[part.size..] }
 }
 
 // ## Titles
