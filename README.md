@@ -17,7 +17,7 @@ In another terminal, this sends four requests and prints the replies:
     bash -c 'exec 3<>/dev/tcp/127.0.0.1/9000
       printf "%s\n" "open 무" "type ㅎ" "mode choose" select >&3; head -n 4 <&3'
 
-    {"mode":"hangul","settled":"무","unfinished":"","cursor":1,"matches":["무한도전"],"total":1}
+    {"mode":"hangul","settled":"무","unfinished":"","cursor":1,"matches":["무한도전","놀면 뭐하니?"],"total":2}
     {"mode":"hangul","settled":"무","unfinished":"ㅎ","cursor":1,"matches":["무한도전"],"total":1}
     {"mode":"choose","settled":"무ㅎ","unfinished":"","cursor":2,"matches":["무한도전"],"total":1,"skipped":0,"highlight":0}
     {"mode":"hangul","settled":"무한도전","unfinished":"","cursor":4,"matches":["무한도전"],"total":1,"chosen":"무한도전"}
@@ -84,10 +84,10 @@ Each key searches the whole catalog, which takes about 8 ms of one core for 100,
 - A refused request changes nothing, and a field never holds over 500 characters.
 
 The rest is only tested. That includes the tables of letters (on all 11,172 syllables), which keys
-each mode accepts, reading the catalog and requests, and how a field is written in a reply. In
-matching, it includes initials, matches inside a title or around the cursor, the characters that
-are ignored, that other titles don't match, and that a title that's typed from its start never
-moves down the list.
+each mode accepts, reading the catalog, that each request calls the right function, and how a field
+and its matches are written in a reply. In matching, it includes initials, matches inside a title or
+around the cursor, the characters that are ignored, that other titles don't match, and that a title
+that's typed from its start never moves down the list.
 
 ## The code
 
