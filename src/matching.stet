@@ -72,13 +72,41 @@ pub fn matches_at(strokes: [Stroke], start: Size, keys: [Char]) -> Bool {
   spec is_spelled = is_prefix(keys, keys_of(strokes[start..]))
   claim if is_spelled { result }
 
-  var at = start
-  for i, key in keys {
-    invariant if is_spelled { at == start + i }
+  match_directly(strokes, start, keys) else match_every_way(strokes, keys)[start]
+}
 
-    is_after_initial = at > start and strokes[at - 1].is_initial
-    if is_after_initial and at < strokes.size and strokes[at].key != key {
-      at = next_initial(strokes, at)
+// Whether the keys match from the start of any character of the title.
+pub fn matches_anywhere(strokes: [Stroke], keys: [Char]) -> Bool {
+  claim if keys.is_empty() { result }
+
+  first = keys.first() else return true
+  for at, stroke in strokes {
+    if stroke.key != first or not stroke.is_initial { continue }
+    is_match = match_directly(strokes, at, keys) else {
+      matches = match_every_way(strokes, keys)
+      return any start in 0..strokes.size { strokes[start].is_initial and matches[start] }
+    }
+
+    if is_match { return true }
+  }
+
+  false
+}
+
+// Nearly always, each key has only one place to go. This returns none if one has two, which takes a
+// lone vowel: in 뉴ㅠ가, the ㅠ after ㄴ may finish 뉴 or be the next character.
+fn match_directly(strokes: [Stroke], start: Size, keys: [Char]) -> Bool? {
+  require start <= strokes.size
+
+  var at = start
+  for key in keys {
+    if at > start and at < strokes.size and strokes[at - 1].is_initial {
+      next = next_initial(strokes, at)
+      if strokes[at].key != key {
+        at = next
+      } else if at < next < strokes.size and strokes[next].key == key {
+        return none
+      }
     }
 
     if at == strokes.size or strokes[at].key != key { return false }
@@ -88,21 +116,26 @@ pub fn matches_at(strokes: [Stroke], start: Size, keys: [Char]) -> Bool {
   true
 }
 
+// Returns whether the keys match from each stroke, and from the end. It works back from the last
+// key, since trying one reading after another would take exponential time on a title like
+// 난ㅏ난ㅏ….
+fn match_every_way(strokes: [Stroke], keys: [Char]) -> List<Bool> {
+  var matches = List.filled(strokes.size + 1, true)
+  for _, key in reverse keys {
+    for at, stroke in strokes {
+      matches[at] = stroke.key == key
+        and (matches[at + 1] or (stroke.is_initial and matches[next_initial(strokes, at + 1)]))
+    }
+
+    matches[strokes.size] = false
+  }
+
+  matches
+}
+
 // Returns the size of `strokes` if there are no more initials.
 fn next_initial(strokes: [Stroke], from: Size) -> Size {
   var at = from
   while at < strokes.size and not strokes[at].is_initial { at += 1 }
   at
-}
-
-// Whether the keys match from the start of any character of the title.
-pub fn matches_anywhere(strokes: [Stroke], keys: [Char]) -> Bool {
-  claim if keys.is_empty() { result }
-
-  first = keys.first() else return true
-  for at, stroke in strokes {
-    if stroke.key == first and stroke.is_initial and matches_at(strokes, at, keys) { return true }
-  }
-
-  false
 }

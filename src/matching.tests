@@ -25,6 +25,17 @@ expect finds("ㄲ", "꽃보다 남자") and not finds("ㄱ", "꽃보다 남자")
 // A title may have letters that aren't in a syllable.
 expect finds("왘ㅋ", "와ㅋㅋ") and finds("ㄱㅅㅎ", "ㄳ해요")
 
+// A lone vowel may be taken for the vowel of the syllable before it.
+expect finds("ㄴㅠㄱ", "뉴ㅠ가") and finds("뉴ㅠㄱ", "뉴ㅠ가") and not finds("ㄴㄱ", "뉴ㅠ가")
+expect finds("ㅇㅠㄱㅅ", "새 육ㅠ가수") and not finds("ㅇㅠㅅ", "새 육ㅠ가수")
+
+// Each 난 here can be read in two ways, so trying them one at a time would never finish.
+test "the longest title is searched in time, though every syllable is ambiguous" {
+  title = "난ㅏ".repeat(250)
+  expect finds("나".repeat(499), title)
+  expect not finds("나".repeat(499) + "ㅋ", title)
+}
+
 // Spaces, punctuation, accents and capitals make no difference.
 expect finds("나혼자", "나 혼자 산다") and finds("무 한", "무한도전")
 expect finds("1ㅂ2ㅇ", "1박 2일") and finds("놀면뭐하니", "놀면 뭐하니?")
@@ -43,6 +54,8 @@ table Piece | char: Char | keys: Str {
   sa        | '사'       | "ㅅㅏ"
   g         | 'ㄱ'       | "ㄱ"
   s         | 'ㅅ'       | "ㅅ"
+  a         | 'ㅏ'       | "ㅏ"
+  wa        | 'ㅘ'       | "ㅗㅏ"
   latin     | 'A'        | "a"
   space     | ' '        | ""
 }
@@ -55,26 +68,42 @@ fn plain_matches(typed: Str, title: [Piece]) -> Bool {
   })
 }
 
-// Returns every list of up to three pieces.
-fn short_texts() -> List<List<Piece>> {
+// Returns every list of these pieces, up to a size.
+fn all_texts(pieces: [Piece], max_size: Size) -> List<List<Piece>> {
   var texts: List<List<Piece>> = [[]]
-  for _ in 0..3 {
-    longer = texts.flat_map(text => Piece.all.map(piece => text + [piece]))
+  for _ in 0..max_size {
+    longer = texts.flat_map(text => pieces.map(piece => text + [piece]))
     texts = [[]] + longer
   }
 
   texts
 }
 
-test "matching agrees with the plain version on all short texts" {
-  set_time_limit(120s)
-  texts = short_texts()
-  for typed in texts {
+fn expect_agreement(typed_texts: [List<Piece>], titles: [List<Piece>]) {
+  strokes = titles.map(title => strokes_of(title.map(piece => piece.char)))
+  for typed in typed_texts {
     keys = search_keys(typed.map(piece => piece.char))
     plain_keys = typed.map(piece => piece.keys).join("")
-    for title in texts {
-      expected = [0, 1, 2, 3].any(i => i <= title.size and plain_matches(plain_keys, title[i..]))
-      expect matches_anywhere(strokes_of(title.map(piece => piece.char)), keys) == expected
+    for i, title in titles {
+      from_start = plain_matches(plain_keys, title)
+      var anywhere = from_start
+      for start in 1..title.size {
+        anywhere = anywhere or plain_matches(plain_keys, title[start..])
+      }
+
+      expect matches_at(strokes[i], 0, keys) == from_start
+      expect matches_anywhere(strokes[i], keys) == anywhere
     }
   }
+}
+
+test "matching agrees with the plain version on all short texts" {
+  set_time_limit(120s)
+  texts = all_texts(Piece.all, 3)
+  expect_agreement(texts, texts)
+}
+
+test "matching agrees with the plain version on longer titles with lone vowels" {
+  set_time_limit(120s)
+  expect_agreement(all_texts([:g, :a], 7), all_texts([:ga, :gag, :g, :a], 5))
 }
