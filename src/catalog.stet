@@ -2,11 +2,12 @@
 import unicode
 import ./field { Field }
 import ./hangul { spelled }
-import ./matching { Stroke, is_prefix, keys_of, simplified }
+import ./matching { Stroke, is_match_anywhere, is_match_at, is_prefix, keys_of, simplified }
 import ./refusal { Refusal }
 
 // `text` is as the catalog gives it, so that an app can look the title up by it.
 pub type Title { pub readonly text: Text, strokes: List<Stroke> }
+  claim @strokes == matching.title_strokes(unicode.nfc(@text).char_list())
   claim keys_of(@strokes) == simplified(title_keys(@text))
 
 spec fn title_keys(text: Str) -> [Char] { spelled(unicode.nfc(text).char_list()) }
@@ -46,12 +47,31 @@ spec fn is_being_typed(title: Title, field: Field) -> Bool {
   field.after.is_empty() and is_prefix(spelled(field.up_to_cursor()), title_keys(title.text))
 }
 
-// Returns the position of every title that matches the field, with those that match from their
-// start first.
-//
+type Placing = from_start | from_inside | absent
+
 // The text after the cursor is looked for separately, anywhere in the title, so that a title stays
 // among the matches while a gap in the middle of it is being filled.
+spec fn placing(title: Title, field: Field) -> Placing {
+  typed = simplified(spelled(field.up_to_cursor()))
+  if not is_match_anywhere(title.strokes, simplified(spelled(field.after))) { return :absent }
+  if is_match_at(title.strokes, 0, typed) { return :from_start }
+  if is_match_anywhere(title.strokes, typed) { :from_inside } else { :absent }
+}
+
+spec fn placed(titles: [Title], count: Int, field: Field, wanted: Placing) -> [Int] {
+  range_list(0, count)
+    .filter(at => titles.get(at) is some(title) and placing(title, field) == wanted)
+}
+
+// The position of every title that matches the field, with those that match from their start first.
+pub spec fn Catalog.matches(self, field: Field) -> [Int] {
+  placed(@titles, @titles.size, field, :from_start)
+    + placed(@titles, @titles.size, field, :from_inside)
+}
+
 pub fn Catalog.search(self, field: Field) -> List<Size> {
+  claim result == @matches(field)
+
   // A title that's being typed correctly is among the matches. Only the order of the keys counts,
   // and not the syllables that they've been put in.
   claim every position, title in @titles {
@@ -62,6 +82,8 @@ pub fn Catalog.search(self, field: Field) -> List<Size> {
   rest = matching.search_keys(field.after)
   var from_start = List<Size>(), from_inside = List<Size>()
   for position, title in @titles {
+    invariant from_start == placed(@titles, position, field, :from_start)
+    invariant from_inside == placed(@titles, position, field, :from_inside)
     invariant every done in 0..position {
       if is_being_typed(@titles[done], field) { from_start.has(done) }
     }
@@ -71,6 +93,8 @@ pub fn Catalog.search(self, field: Field) -> List<Size> {
     } by {
       matching.simplifying_keeps_prefix(spelled(field.up_to_cursor()), title_keys(title.text))
     }
+
+    proof matching.spelling_matches(title.strokes, 0, typed)
 
     if not matching.matches_anywhere(title.strokes, rest) { continue }
     if matching.matches_at(title.strokes, 0, typed) {

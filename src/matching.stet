@@ -47,11 +47,21 @@ pub spec fn is_prefix(part: [Char], whole: [Char]) -> Bool {
   part.size <= whole.size and whole[..part.size] == part
 }
 
+pub spec fn title_strokes(title: [Char]) -> [Stroke] { title.flat_map(char => char_strokes(char)) }
+
+spec fn char_strokes(char: Char) -> [Stroke] {
+  keys = char_keys(char)
+  range_list(0, keys.size)
+    .map(i => Stroke { key: keys[i], is_initial: i == 0 or Block.of(char) is none })
+}
+
 pub fn strokes_of(title: [Char]) -> List<Stroke> {
+  claim result == title_strokes(title)
   claim keys_of(result) == simplified(spelled(title))
 
   var strokes = List<Stroke>()
   for at, char in title {
+    invariant strokes == title_strokes(title[..at])
     invariant keys_of(strokes) == simplified(spelled(title[..at]))
 
     is_block = Block.of(char) is not none
@@ -63,24 +73,51 @@ pub fn strokes_of(title: [Char]) -> List<Stroke> {
   strokes
 }
 
-// Whether the keys match the title from the stroke at `start`. Each syllable may be typed in full
-// or as just its initial, and the last may be typed in part.
+// Whether the keys match the title from the stroke at `at`. Each key is followed by the next stroke
+// or, if it was an initial, by the next initial. So each syllable may be typed in full or as just
+// its initial, and the last may be typed in part.
+pub spec fn is_match_at(strokes: [Stroke], at: Int, keys: [Char]) -> Bool {
+  key = keys.first() else return true
+  stroke = strokes.get(at) else return false
+  stroke.key == key
+    and (is_match_at(strokes, at + 1, keys[1..])
+      or (stroke.is_initial and is_match_at(strokes, initial_from(strokes, at + 1), keys[1..])))
+}
+
+spec fn initial_from(strokes: [Stroke], at: Int) -> Int {
+  decreases strokes.size - at
+  claim at <= result <= max(at, strokes.size)
+
+  if 0 <= at < strokes.size and not strokes[at].is_initial {
+    initial_from(strokes, at + 1)
+  } else {
+    at
+  }
+}
+
+pub spec fn is_match_anywhere(strokes: [Stroke], keys: [Char]) -> Bool {
+  keys.is_empty()
+    or any at in 0..strokes.size { strokes[at].is_initial and is_match_at(strokes, at, keys) }
+}
+
 pub fn matches_at(strokes: [Stroke], start: Size, keys: [Char]) -> Bool {
   require start <= strokes.size
 
-  // Keys that spell the title so far always match.
-  spec is_spelled = is_prefix(keys, keys_of(strokes[start..]))
-  claim if is_spelled { result }
+  claim result == is_match_at(strokes, start, keys)
 
   match_directly(strokes, start, keys) else match_every_way(strokes, keys)[start]
 }
 
 // Whether the keys match from the start of any character of the title.
 pub fn matches_anywhere(strokes: [Stroke], keys: [Char]) -> Bool {
-  claim if keys.is_empty() { result }
+  claim result == is_match_anywhere(strokes, keys)
 
   first = keys.first() else return true
   for at, stroke in strokes {
+    invariant every done in 0..at {
+      not (strokes[done].is_initial and is_match_at(strokes, done, keys))
+    }
+
     if stroke.key != first or not stroke.is_initial { continue }
     is_match = match_directly(strokes, at, keys) else {
       matches = match_every_way(strokes, keys)
@@ -98,8 +135,17 @@ pub fn matches_anywhere(strokes: [Stroke], keys: [Char]) -> Bool {
 fn match_directly(strokes: [Stroke], start: Size, keys: [Char]) -> Bool? {
   require start <= strokes.size
 
+  claim if result is some(is_match) { is_match == is_match_at(strokes, start, keys) }
+
   var at = start
-  for key in keys {
+  for i, key in keys {
+    invariant start <= at <= strokes.size
+    invariant is_match_at(strokes, start, keys)
+      == (is_match_at(strokes, at, keys[i..])
+        or (at > start
+          and strokes[at - 1].is_initial
+          and is_match_at(strokes, initial_from(strokes, at), keys[i..])))
+
     if at > start and at < strokes.size and strokes[at - 1].is_initial {
       next = next_initial(strokes, at)
       if strokes[at].key != key {
@@ -120,9 +166,21 @@ fn match_directly(strokes: [Stroke], start: Size, keys: [Char]) -> Bool? {
 // key, since trying one reading after another would take exponential time on a title like
 // 난ㅏ난ㅏ….
 fn match_every_way(strokes: [Stroke], keys: [Char]) -> List<Bool> {
+  claim result.size == strokes.size + 1
+  claim every at in 0..=strokes.size { result[at] == is_match_at(strokes, at, keys) }
+
   var matches = List.filled(strokes.size + 1, true)
-  for _, key in reverse keys {
+  for i, key in reverse keys {
+    invariant matches.size == strokes.size + 1
+    invariant every at in 0..=strokes.size { matches[at] == is_match_at(strokes, at, keys[i..]) }
+
     for at, stroke in strokes {
+      invariant matches.size == strokes.size + 1
+      invariant every done in 0..at { matches[done] == is_match_at(strokes, done, keys[i..]) }
+      invariant every left in at..=strokes.size {
+        matches[left] == is_match_at(strokes, left, keys[i + 1..])
+      }
+
       matches[at] = stroke.key == key
         and (matches[at + 1] or (stroke.is_initial and matches[next_initial(strokes, at + 1)]))
     }
@@ -135,7 +193,18 @@ fn match_every_way(strokes: [Stroke], keys: [Char]) -> List<Bool> {
 
 // Returns the size of `strokes` if there are no more initials.
 fn next_initial(strokes: [Stroke], from: Size) -> Size {
+  claim result == initial_from(strokes, from)
+
   var at = from
   while at < strokes.size and not strokes[at].is_initial { at += 1 }
   at
+}
+
+// Keys that spell the title so far always match.
+pub proof fn spelling_matches(strokes: [Stroke], at: Int, keys: [Char]) {
+  require 0 <= at <= strokes.size
+
+  claim if is_prefix(keys, keys_of(strokes[at..])) { is_match_at(strokes, at, keys) }
+
+  if not keys.is_empty() and at < strokes.size { spelling_matches(strokes, at + 1, keys[1..]) }
 }
