@@ -2,15 +2,14 @@
 import unicode
 import ./field { Field }
 import ./hangul { spelled }
-import ./matching { Stroke, is_match_anywhere, is_match_at, is_prefix, keys_of, simplified }
+import ./matching { Stroke, is_match_anywhere, is_match_at, is_typed_from, simplified }
 import ./refusal { Refusal }
 
 // `text` is as the catalog gives it, so that an app can look the title up by it.
 pub type Title { pub readonly text: Text, strokes: List<Stroke> }
-  claim @strokes == matching.title_strokes(unicode.nfc(@text).char_list())
-  claim keys_of(@strokes) == simplified(title_keys(@text))
+  claim @strokes == matching.title_strokes(composed(@text))
 
-spec fn title_keys(text: Str) -> [Char] { spelled(unicode.nfc(text).char_list()) }
+spec fn composed(text: Str) -> [Char] { unicode.nfc(text).char_list() }
 
 // The shortest titles are first, so one that's typed in full isn't buried under its sequels.
 pub type Catalog { pub readonly titles: List<Title> }
@@ -44,7 +43,8 @@ pub fn Catalog.parse(text: Str) -> Catalog fails UnfitTitle {
 }
 
 spec fn is_being_typed(title: Title, field: Field) -> Bool {
-  field.after.is_empty() and is_prefix(spelled(field.up_to_cursor()), title_keys(title.text))
+  is_typed_from(field.up_to_cursor(), composed(title.text))
+    and is_typed_from(field.after, composed(title.text))
 }
 
 type Placing = from_start | from_inside | absent
@@ -72,8 +72,8 @@ pub spec fn Catalog.matches(self, field: Field) -> [Int] {
 pub fn Catalog.search(self, field: Field) -> List<Size> {
   claim result == @matches(field)
 
-  // A title that's being typed correctly is among the matches. Only the order of the keys counts,
-  // and not the syllables that they've been put in.
+  // A title that's being typed correctly is among the matches: in full or by initials, from any of
+  // its characters, and wherever the cursor is.
   claim every position, title in @titles {
     if is_being_typed(title, field) { result.has(position) }
   }
@@ -84,17 +84,6 @@ pub fn Catalog.search(self, field: Field) -> List<Size> {
   for position, title in @titles {
     invariant from_start == placed(@titles, position, field, :from_start)
     invariant from_inside == placed(@titles, position, field, :from_inside)
-    invariant every done in 0..position {
-      if is_being_typed(@titles[done], field) { from_start.has(done) }
-    }
-
-    prove if is_being_typed(title, field) {
-      rest.is_empty() and is_prefix(typed, keys_of(title.strokes))
-    } by {
-      matching.simplifying_keeps_prefix(spelled(field.up_to_cursor()), title_keys(title.text))
-    }
-
-    proof matching.spelling_matches(title.strokes, 0, typed)
 
     if not matching.matches_anywhere(title.strokes, rest) { continue }
     if matching.matches_at(title.strokes, 0, typed) {
@@ -102,6 +91,14 @@ pub fn Catalog.search(self, field: Field) -> List<Size> {
     } else if matching.matches_anywhere(title.strokes, typed) {
       from_inside.push(position)
     }
+  }
+
+  prove every position, title in @titles {
+    if is_being_typed(title, field) { from_start.has(position) or from_inside.has(position) }
+  } by {
+    matching.typed_text_matches(field.up_to_cursor(), composed(title.text))
+    matching.typed_text_matches(field.after, composed(title.text))
+    prove placing(title, field) != :absent
   }
 
   from_start + from_inside

@@ -1,5 +1,7 @@
 // Decides whether what was typed matches one title. Both are spelled out as keys first, so it makes
 // no difference which syllable a consonant is attached to: 뭏 is ㅁㅜㅎ, which is how 무한 begins.
+part proofs/matching
+
 import unicode
 import ./hangul { Block, spelled }
 import ./letters { Final, Letter }
@@ -22,7 +24,13 @@ pub fn search_keys(text: [Char]) -> List<Char> {
 
 pub spec fn simplified(keys: [Char]) -> [Char] { keys.flat_map(key => simplify(key)) }
 
-fn char_keys(char: Char) -> List<Char> { hangul.spelling(char).flat_map(key => simplify(key)) }
+spec fn keys_for(char: Char) -> [Char] { simplified(hangul.spelling(char)) }
+
+fn char_keys(char: Char) -> List<Char> {
+  claim result == keys_for(char)
+
+  hangul.spelling(char).flat_map(key => simplify(key))
+}
 
 // Whatever can't be typed, such as an emoji or a Chinese character, counts for nothing.
 fn simplify(key: Char) -> List<Char> {
@@ -32,16 +40,10 @@ fn simplify(key: Char) -> List<Char> {
   unicode.nfkd("{key}").lower_ascii().char_list().filter(char => char is 'a'..='z' | '0'..='9')
 }
 
-pub proof fn simplifying_keeps_prefix(part: [Char], whole: [Char]) {
-  claim if is_prefix(part, whole) { is_prefix(simplified(part), simplified(whole)) }
-}
-
 // ## Titles
 
 // One of a title's keys. Each is an initial, apart from the vowel and the final of a Hangul block.
 pub data Stroke { key: Char, is_initial: Bool }
-
-pub spec fn keys_of(strokes: [Stroke]) -> [Char] { strokes.map(stroke => stroke.key) }
 
 pub spec fn is_prefix(part: [Char], whole: [Char]) -> Bool {
   part.size <= whole.size and whole[..part.size] == part
@@ -50,19 +52,17 @@ pub spec fn is_prefix(part: [Char], whole: [Char]) -> Bool {
 pub spec fn title_strokes(title: [Char]) -> [Stroke] { title.flat_map(char => char_strokes(char)) }
 
 spec fn char_strokes(char: Char) -> [Stroke] {
-  keys = char_keys(char)
+  keys = keys_for(char)
   range_list(0, keys.size)
     .map(i => Stroke { key: keys[i], is_initial: i == 0 or Block.of(char) is none })
 }
 
 pub fn strokes_of(title: [Char]) -> List<Stroke> {
   claim result == title_strokes(title)
-  claim keys_of(result) == simplified(spelled(title))
 
   var strokes = List<Stroke>()
   for at, char in title {
     invariant strokes == title_strokes(title[..at])
-    invariant keys_of(strokes) == simplified(spelled(title[..at]))
 
     is_block = Block.of(char) is not none
     for i, key in char_keys(char) {
@@ -200,11 +200,37 @@ fn next_initial(strokes: [Stroke], from: Size) -> Size {
   at
 }
 
-// Keys that spell the title so far always match.
-pub proof fn spelling_matches(strokes: [Stroke], at: Int, keys: [Char]) {
-  require 0 <= at <= strokes.size
+// ## Typing a title correctly
 
-  claim if is_prefix(keys, keys_of(strokes[at..])) { is_match_at(strokes, at, keys) }
+// Whether `short` is the title with any of its syllables cut down to their initial consonants, as
+// ㅁ한ㄷ전 is 무한도전.
+pub spec fn is_shorthand(short: [Char], title: [Char]) -> Bool {
+  short.size == title.size
+    and every i in 0..title.size { short[i] == title[i] or initial_of(title[i]) == short[i] }
+}
 
-  if not keys.is_empty() and at < strokes.size { spelling_matches(strokes, at + 1, keys[1..]) }
+spec fn initial_of(char: Char) -> Char? {
+  match try Block.of(char) {
+    :open(initial, _) | :closed(initial, _, _) => initial.char
+    :consonant(_) | :vowel(_) => none
+  }
+}
+
+// Whether the text's keys begin some shorthand of the title, from one of its characters on. Only
+// the order of the keys counts, and not the syllables that they've been put in.
+pub spec fn is_typed_from(text: [Char], title: [Char]) -> Bool {
+  any start in 0..=title.size {
+    any short: List<Char> {
+      is_shorthand(short, title[start..])
+        and is_prefix(simplified(spelled(text)), simplified(spelled(short)))
+    }
+  }
+}
+
+// So that includes the keys of the title so far, exactly as they're pressed, and no keys at all.
+pub proof fn spelling_is_correct(text: [Char], title: List<Char>) {
+  claim if is_prefix(spelled(text), spelled(title)) { is_typed_from(text, title) }
+
+  simplifying_keeps_prefix(spelled(text), spelled(title))
+  prove is_shorthand(title, title[0..])
 }

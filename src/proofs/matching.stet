@@ -1,0 +1,116 @@
+// Why text that's typed correctly matches its title.
+part of matching
+
+pub proof fn typed_text_matches(text: [Char], title: [Char]) {
+  spec keys = simplified(spelled(text))
+  spec strokes = title_strokes(title)
+  claim if is_typed_from(text, title) { is_match_anywhere(strokes, keys) }
+
+  prove every start in 0..=title.size {
+    every short: List<Char> {
+      if is_shorthand(short, title[start..]) and is_prefix(keys, simplified(spelled(short))) {
+        is_match_anywhere(strokes, keys)
+      }
+    }
+  } by {
+    spec at = title_strokes(title[..start]).size
+    prove title == title[..start] + title[start..]
+    prove strokes == title_strokes(title[..start]) + title_strokes(title[start..])
+    shorthand_matches(strokes, at, title[start..], short, keys)
+    starts_with_initial(title[start..])
+    prove keys.is_empty() or (at < strokes.size and strokes[at].is_initial)
+  }
+}
+
+proof fn shorthand_matches(strokes: [Stroke], at: Int, title: [Char], short: [Char], keys: [Char]) {
+  require 0 <= at <= strokes.size and strokes[at..] == title_strokes(title)
+  require is_shorthand(short, title) and is_prefix(keys, simplified(spelled(short)))
+  decreases title.size
+
+  claim is_match_at(strokes, at, keys)
+
+  if not title.is_empty() and not keys.is_empty() {
+    spec first = char_strokes(title[0])
+    spec typed = keys_for(short[0])
+    spec next = at + first.size
+    strokes_split(title)
+    keys_split(short)
+    prove strokes[at..next] == first and strokes[next..] == title_strokes(title[1..])
+    if typed.size <= keys.size {
+      shorthand_matches(strokes, next, title[1..], short[1..], keys[typed.size..])
+    }
+
+    if short[0] == title[0] {
+      spelling_matches(strokes, at, first.size, keys)
+    } else {
+      initial_is_first_key(title[0], short[0])
+      starts_with_initial(title[1..])
+      prove first.size > 0 and strokes[at] == first[0]
+      prove strokes[at].is_initial and strokes[at].key == keys[0]
+      prove every i in at + 1..next { strokes[i] == first[i - at] and not strokes[i].is_initial }
+      skips_to_initial(strokes, at + 1, next)
+    }
+  }
+}
+
+// Keys that spell the next `count` strokes match, if the keys that are left match after those.
+proof fn spelling_matches(strokes: [Stroke], at: Int, count: Int, keys: [Char]) {
+  require 0 <= at and 0 <= count and at + count <= strokes.size
+  require every i in 0..min(count, keys.size) { keys[i] == strokes[at + i].key }
+  require keys.size <= count or is_match_at(strokes, at + count, keys[count..])
+  decreases count
+
+  claim is_match_at(strokes, at, keys)
+
+  if count > 0 and not keys.is_empty() { spelling_matches(strokes, at + 1, count - 1, keys[1..]) }
+}
+
+proof fn skips_to_initial(strokes: [Stroke], at: Int, next: Int) {
+  require 0 <= at <= next <= strokes.size
+  require every i in at..next { not strokes[i].is_initial }
+  require next == strokes.size or strokes[next].is_initial
+  decreases next - at
+
+  claim initial_from(strokes, at) == next
+
+  if at < next { skips_to_initial(strokes, at + 1, next) }
+}
+
+proof fn starts_with_initial(title: [Char]) {
+  claim if title_strokes(title).first() is some(stroke) { stroke.is_initial }
+
+  if not title.is_empty() {
+    strokes_split(title)
+    starts_with_initial(title[1..])
+  }
+}
+
+proof fn initial_is_first_key(syllable: Char, initial: Char) {
+  require initial_of(syllable) == initial
+
+  claim keys_for(initial) == [initial] and keys_for(syllable).first() == initial
+}
+
+proof fn strokes_split(title: [Char]) {
+  require not title.is_empty()
+
+  claim title_strokes(title) == char_strokes(title[0]) + title_strokes(title[1..])
+
+  flat_map_join([title[0]], title[1..], char => char_strokes(char))
+  prove title == [title[0]] + title[1..]
+}
+
+proof fn keys_split(text: [Char]) {
+  require not text.is_empty()
+
+  claim simplified(spelled(text)) == keys_for(text[0]) + simplified(spelled(text[1..]))
+
+  prove text == [text[0]] + text[1..]
+  prove spelled(text) == hangul.spelling(text[0]) + spelled(text[1..])
+
+  flat_map_join(hangul.spelling(text[0]), spelled(text[1..]), key => simplify(key))
+}
+
+proof fn simplifying_keeps_prefix(part: [Char], whole: [Char]) {
+  claim if is_prefix(part, whole) { is_prefix(simplified(part), simplified(whole)) }
+}
