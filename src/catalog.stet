@@ -1,6 +1,6 @@
 // The titles that can be suggested, and the order that they're suggested in.
 import unicode
-import ./field { Field }
+import ./field { Field, composed, unfitness }
 import ./hangul { spelled }
 import ./matching { Stroke, is_match_anywhere, is_match_at, is_typed_from, simplified }
 import ./refusal { Refusal }
@@ -8,11 +8,19 @@ import ./refusal { Refusal }
 // `text` is as the catalog gives it, so that an app can look the title up by it.
 pub type Title { pub readonly text: Text, strokes: List<Stroke> }
   claim @strokes == matching.title_strokes(composed(@text))
-
-spec fn composed(text: Str) -> [Char] { unicode.nfc(text).char_list() }
+  // A title fits in a field, since it goes there when it's chosen.
+  claim unfitness(@text) is none
 
 // The shortest titles are first, so one that's typed in full isn't buried under its sequels.
 pub type Catalog { pub readonly titles: List<Title> }
+  claim every i in 1..@titles.size { @titles[i - 1].strokes.size <= @titles[i].strokes.size }
+  claim has_no_repeats(@titles)
+
+spec fn has_no_repeats(titles: [Title]) -> Bool {
+  every j in 0..titles.size {
+    every i in 0..j { composed(titles[i].text) != composed(titles[j].text) }
+  }
+}
 
 pub data UnfitTitle { line_number: Int, reason: Refusal }
 
@@ -26,13 +34,46 @@ pub UnfitTitle is Shown {
   }
 }
 
-// Reads a title from each line, and skips blank lines and repeats.
+spec fn has_title(titles: [Title], text: Str) -> Bool {
+  any title in titles { composed(title.text) == composed(text) }
+}
+
+// Reads a title from each line, and skips a byte-order mark, blank lines and repeats.
 pub fn Catalog.parse(text: Str) -> Catalog fails UnfitTitle {
+  spec listed = text.trim_prefix("\u{feff}").lines()
+
+  // Every title in the file is loaded, and nothing else is.
+  claim if succeeds {
+    every line in listed {
+      unicode.trim(line).is_empty() or has_title(result.titles, unicode.trim(line))
+    }
+  }
+
+  claim if succeeds {
+    every title in result.titles {
+      not title.text.is_empty() and listed.any(line => unicode.trim(line) == title.text)
+    }
+  }
+
+  // A file is only refused for a line that doesn't fit in a field.
+  claim succeeds == every line in listed { unfitness(unicode.trim(line)) is none }
+
   var titles = List<Title>(), seen = Set<Text>()
   for index, line in text.trim_prefix("\u{feff}").lines() {
-    title = unicode.trim(line)
+    invariant every done in listed[..index] { unfitness(unicode.trim(done)) is none }
+    invariant every done in listed[..index] {
+      unicode.trim(done).is_empty() or has_title(titles, unicode.trim(done))
+    }
 
-    // A title has to fit in a field, since it goes there when it's chosen.
+    invariant every each in titles {
+      not each.text.is_empty() and listed.any(source => unicode.trim(source) == each.text)
+    }
+
+    invariant every key in seen { titles.any(each => composed(each.text) == key.char_list()) }
+    invariant every each in titles { seen.has(Text.from_chars(composed(each.text))) }
+    invariant has_no_repeats(titles)
+
+    title = unicode.trim(line)
     filled = Field.new(title) catch reason { fail UnfitTitle { line_number: index + 1, reason } }
     if title.is_empty() or not seen.add(filled.settled_text()) { continue }
     titles.push(Title { text: title, strokes: matching.strokes_of(filled.before) })

@@ -19,8 +19,27 @@ pub type Field {
   claim @before.size + (if @unfinished is none { 0 } else { 1 }) + @after.size <= max_size
   claim @unfinished is none or @mode is :hangul
 
-// Returns a field that holds `text`, with any decomposed syllables put together.
+// The text's characters, with any decomposed syllables put together.
+pub spec fn composed(text: Str) -> [Char] { unicode.nfc(text).char_list() }
+
+// Why a field can't hold this text, or none if it can.
+pub spec fn unfitness(text: Str) -> Refusal? {
+  if composed(text).any(char => unicode.category(char) is :control) { return :bad_text }
+  if composed(text).size > max_size { :field_full } else { none }
+}
+
+// Whether this is a new field for the text, with the cursor at its end.
+pub spec fn Field.is_new(self, text: Str) -> Bool {
+  @mode is :hangul and @before == composed(text) and @unfinished is none and @after.is_empty()
+}
+
 pub fn Field.new(text: Str) -> Field fails Refusal {
+  claim if unfitness(text) is some(reason) {
+    fails reason
+  } else {
+    succeeds and result.is_new(text)
+  }
+
   chars = unicode.nfc(text).char_list()
   if chars.any(char => unicode.category(char) is :control) { fail Refusal.bad_text }
   if chars.size > max_size { fail Refusal.field_full }
@@ -73,11 +92,11 @@ pub fn Field.type_key(edit self, key: Char) fails Refusal {
 fn Field.type_letter(edit self, letter: Letter) fails Refusal {
   proved require @mode is :hangul
 
-  composed = composer.add_letter(@unfinished, letter)
-  starts_block = @unfinished is none or composed.settled is not none
+  outcome = composer.add_letter(@unfinished, letter)
+  starts_block = @unfinished is none or outcome.settled is not none
   if starts_block and @is_full() { fail Refusal.field_full }
 
-  if composed.settled is some(block) {
+  if outcome.settled is some(block) {
     proof hangul.char_shows_block(block)
     @before.push(block.char())
   }
@@ -86,8 +105,8 @@ fn Field.type_letter(edit self, letter: Letter) fails Refusal {
     proof hangul.char_shows_block(block)
   }
 
-  proof hangul.char_shows_block(composed.unfinished)
-  @unfinished = composed.unfinished
+  proof hangul.char_shows_block(outcome.unfinished)
+  @unfinished = outcome.unfinished
 }
 
 pub fn Field.backspace(edit self) fails Refusal {
