@@ -29,6 +29,7 @@ fn Session.carry_out(edit self, request: Request, catalog: Catalog) -> Reply fai
     :open(text) => @field = Field.new(text)
     :close => {
       var closed = @field.take() else fail Refusal.not_open
+      closed.set_mode(:hangul)  // which drops any highlight
       closed.settle()
       return Reply { ..show(closed, catalog), mode: "closed" }
     }

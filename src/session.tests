@@ -42,6 +42,17 @@ test "leaving the choice keeps the text, and goes back to the first page" {
   expect session.ask(catalog, ["mode choose"]).highlight == 0
 }
 
+test "a field that's closed while choosing has no highlight, and shows the first page" {
+  catalog = episodes(23)
+  var session = Session.new()
+  _ = session.ask(catalog, ["open 뉴", "mode choose"])
+  for _ in 0..15 { _ = session.ask(catalog, ["down"]) }
+
+  closed = session.ask(catalog, ["close"])
+  expect closed.mode == "closed" and closed.settled == "뉴"
+  expect closed.highlight is none and closed.skipped is none and closed.matches[0] == "뉴스 0"
+}
+
 test "with no matches, there's nothing to highlight or to choose" {
   var session = Session.new()
   reply = session.ask(episodes(3), ["open 가", "mode choose", "down", "select"])
