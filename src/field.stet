@@ -18,6 +18,7 @@ pub type Field {
 }
   claim @before.size + (if @unfinished is none { 0 } else { 1 }) + @after.size <= max_size
   claim @unfinished is none or @mode is :hangul
+  claim @highlight == 0 or @mode is :choose
 
 // The text's characters, with any decomposed syllables put together.
 pub spec fn composed(text: Str) -> [Char] { unicode.nfc(text).char_list() }
@@ -72,15 +73,41 @@ fn Mode.has_key(self, key: Char) -> Bool {
   }
 }
 
+// Why the field won't take this key, or none if it will. A full one still takes a letter that joins
+// its unfinished syllable.
+pub spec fn Field.key_refusal(self, key: Char) -> Refusal? {
+  if not @mode.has_key(key) { return :bad_key }
+  size = @before.size + (if @unfinished is none { 0 } else { 1 }) + @after.size
+  joins = @unfinished is not none
+    and Letter.of(key) is some(letter)
+    and composer.add_letter(@unfinished, letter).settled is none
+  if size < max_size or joins { none } else { :field_full }
+}
+
+// Whether this is what `was` becomes when the key is typed. A Hangul letter goes to the composer,
+// and any other key settles the syllable.
+pub spec fn Field.has_typed(self, was: Field, key: Char) -> Bool {
+  if @after != was.after or @mode != was.mode { return false }
+  letter = Letter.of(key) else return @before == was.up_to_cursor() + [key] and @unfinished is none
+  outcome = composer.add_letter(was.unfinished, letter)
+  @unfinished == outcome.unfinished
+    and @before
+      == if outcome.settled is some(block) { was.before + [block.char()] } else { was.before }
+}
+
 pub fn Field.type_key(edit self, key: Char) fails Refusal {
   // Spelled out, the text gains exactly this key, at the cursor.
   claim if succeeds {
     spelled(@up_to_cursor()) == spelled(old @up_to_cursor()) + [key]
   }
 
-  claim @after == old @after and @mode == old @mode
+  claim if (old self).key_refusal(key) is some(reason) {
+    fails reason
+  } else {
+    succeeds and @has_typed(old self, key)
+  }
+
   claim if fails { identical(self, old self) }
-  claim if @mode.has_key(key) and not old @is_full() { succeeds }
 
   if not @mode.has_key(key) { fail Refusal.bad_key }
   if Letter.of(key) is some(letter) { return @type_letter(letter) }
@@ -109,21 +136,21 @@ fn Field.type_letter(edit self, letter: Letter) fails Refusal {
   @unfinished = outcome.unfinished
 }
 
+// Whether this is what Backspace leaves of `was`. In an unfinished syllable, it removes the last
+// letter and nothing else. Otherwise it removes a whole character, if there is one.
+pub spec fn Field.has_erased(self, was: Field) -> Bool {
+  if @after != was.after or @mode != was.mode { return false }
+  if was.unfinished is none {
+    return @unfinished is none and @before == was.before[..max(was.before.size - 1, 0)]
+  }
+
+  keys = spelled(was.up_to_cursor())
+  @before == was.before and spelled(@up_to_cursor()) == keys[..max(keys.size - 1, 0)]
+}
+
 pub fn Field.backspace(edit self) fails Refusal {
-  claim succeeds == (old @mode is not :choose)
+  claim if old @mode is :choose { fails :wrong_mode } else { succeeds and @has_erased(old self) }
   claim if fails { identical(self, old self) }
-  claim @after == old @after
-
-  // In an unfinished syllable, it removes the last letter and nothing else.
-  claim if old @unfinished is not none {
-    spec keys = spelled(old @up_to_cursor())
-    @before == old @before and spelled(@up_to_cursor()) == keys[..keys.size - 1]
-  }
-
-  // Otherwise it removes a whole character, if there is one.
-  claim if succeeds and old @unfinished is none {
-    @up_to_cursor() == (old @before)[..max((old @before).size - 1, 0)]
-  }
 
   if @mode is :choose { fail Refusal.wrong_mode }
   if @unfinished is some(block) {
@@ -151,6 +178,11 @@ pub fn Field.set_mode(edit self, mode: Mode) {
   // No character is lost or doubled, and the cursor stays where it was.
   claim @up_to_cursor() == old @up_to_cursor() and @after == old @after
   claim @mode == mode
+  claim if mode == old @mode {
+    identical(self, old self)
+  } else {
+    @unfinished is none and @highlight == 0
+  }
 
   if mode == @mode { return }
   @settle()
@@ -160,9 +192,24 @@ pub fn Field.set_mode(edit self, mode: Mode) {
 
 pub type Move = left | right | home | end
 
+// Whether this has the text of `was`, with the cursor where the move takes it.
+pub spec fn Field.has_moved(self, was: Field, move: Move) -> Bool {
+  @mode == was.mode and @before + @after == was.before + was.after and match move {
+    :left => @before.size == was.before.size - (if was.before.is_empty() { 0 } else { 1 })
+    :right => @after.size == was.after.size - (if was.after.is_empty() { 0 } else { 1 })
+    :home => @before.is_empty()
+    :end => @after.is_empty()
+  }
+}
+
 pub fn Field.move_cursor(edit self, move: Move) fails Refusal {
   claim @up_to_cursor() + @after == old @up_to_cursor() + old @after
-  claim succeeds == (old @mode is :cursor)
+  claim if old @mode is :cursor {
+    succeeds and @has_moved(old self, move)
+  } else {
+    fails :wrong_mode
+  }
+
   claim if fails { identical(self, old self) }
 
   if @mode is not :cursor { fail Refusal.wrong_mode }
@@ -180,9 +227,25 @@ pub fn Field.move_cursor(edit self, move: Move) fails Refusal {
 
 pub type Direction = up | down
 
-// The highlight stops at the first match and at the last.
+// Whether this is `was` with the highlight moved by one. It stops at the first match and at the
+// last.
+pub spec fn Field.has_stepped(self, was: Field, direction: Direction, match_count: Int) -> Bool {
+  wanted = if direction is :up { was.highlight - 1 } else { was.highlight + 1 }
+  is_stopped = if direction is :up { wanted < 0 } else { wanted >= match_count }
+  @mode == was.mode
+    and @before == was.before
+    and @unfinished == was.unfinished
+    and @after == was.after
+    and @highlight == if is_stopped { was.highlight } else { wanted }
+}
+
 pub fn Field.move_highlight(edit self, direction: Direction, match_count: Size) fails Refusal {
-  claim identical(self, Field { ..old self, highlight: @highlight })
+  claim if old @mode is :choose {
+    succeeds and @has_stepped(old self, direction, match_count)
+  } else {
+    fails :wrong_mode
+  }
+
   claim if fails { identical(self, old self) }
 
   if @mode is not :choose { fail Refusal.wrong_mode }
