@@ -92,22 +92,26 @@ type Placing = from_start | from_inside | absent
 
 // The text after the cursor is looked for separately, anywhere in the title, so that a title stays
 // among the matches while a gap in the middle of it is being filled.
-spec fn placing(title: Title, field: Field) -> Placing {
-  typed = simplified(spelled(field.up_to_cursor()))
-  if not is_match_anywhere(title.strokes, simplified(spelled(field.after))) { return :absent }
+spec fn placing(title: Title, typed: [Char], rest: [Char]) -> Placing {
+  if not is_match_anywhere(title.strokes, rest) { return :absent }
   if is_match_at(title.strokes, 0, typed) { return :from_start }
   if is_match_anywhere(title.strokes, typed) { :from_inside } else { :absent }
 }
 
-spec fn placed(titles: [Title], count: Int, field: Field, wanted: Placing) -> [Int] {
+// The positions, among the first `count` titles, of those that are placed as wanted.
+spec fn placed(titles: [Title], count: Int, typed: [Char], rest: [Char], wanted: Placing) -> [Int] {
   range_list(0, count)
-    .filter(at => titles.get(at) is some(title) and placing(title, field) == wanted)
+    .filter(at => titles.get(at) is some(title) and placing(title, typed, rest) == wanted)
 }
 
 // The position of every title that matches the field, with those that match from their start first.
 pub spec fn Catalog.matches(self, field: Field) -> [Int] {
-  placed(@titles, @titles.size, field, :from_start)
-    + placed(@titles, @titles.size, field, :from_inside)
+  claim every position in result { 0 <= position < @titles.size }
+
+  typed = simplified(spelled(field.up_to_cursor()))
+  rest = simplified(spelled(field.after))
+  placed(@titles, @titles.size, typed, rest, :from_start)
+    + placed(@titles, @titles.size, typed, rest, :from_inside)
 }
 
 pub fn Catalog.search(self, field: Field) -> List<Size> {
@@ -123,8 +127,8 @@ pub fn Catalog.search(self, field: Field) -> List<Size> {
   rest = matching.search_keys(field.after)
   var from_start = List<Size>(), from_inside = List<Size>()
   for position, title in @titles {
-    invariant from_start == placed(@titles, position, field, :from_start)
-    invariant from_inside == placed(@titles, position, field, :from_inside)
+    invariant from_start == placed(@titles, position, typed, rest, :from_start)
+    invariant from_inside == placed(@titles, position, typed, rest, :from_inside)
 
     if not matching.matches_anywhere(title.strokes, rest) { continue }
     if matching.matches_at(title.strokes, 0, typed) {
@@ -139,7 +143,7 @@ pub fn Catalog.search(self, field: Field) -> List<Size> {
   } by {
     matching.typed_text_matches(field.up_to_cursor(), composed(title.text))
     matching.typed_text_matches(field.after, composed(title.text))
-    prove placing(title, field) != :absent
+    prove placing(title, typed, rest) != :absent
   }
 
   from_start + from_inside

@@ -11,17 +11,43 @@ pub type Session { field: Field? = none }
 
 pub fn Session.new() -> Session { Session {} }
 
-pub fn Session.answer(edit self, request: Request, catalog: Catalog) -> Reply {
+// The highlight is on one of the field's matches, unless there are none.
+pub spec fn Session.is_valid(self, catalog: Catalog) -> Bool {
+  if @field is some(field) { is_highlight_valid(field, catalog) } else { true }
+}
+
+spec fn is_highlight_valid(field: Field, catalog: Catalog) -> Bool {
+  field.highlight == 0 or field.highlight < catalog.matches(field).size
+}
+
+// It uses no port, so one app's requests can't reach another's field.
+pub fn Session.answer(edit self, request: Request, catalog: Catalog) -> Reply uses nothing {
+  proved require @is_valid(catalog)
+
+  claim @is_valid(catalog)
+
+  // The reply shows the field as it now is, or as it was left if this request closed it.
+  claim match (old @field, @field) {
+    (some(was), none) => shows_closed(result, was, catalog)
+    else => @is_shown_by(result, catalog)
+  }
+
   @carry_out(request, catalog) catch refusal { @refuse(refusal, catalog) }
 }
 
 // A refusal shows the field too, like every other reply.
 pub fn Session.refuse(self, refusal: Refusal, catalog: Catalog) -> Reply {
+  proved require @is_valid(catalog)
+
+  claim result.error == refusal.name and result.chosen is none and @is_shown_by(result, catalog)
+
   reply = if @field is some(field) { show(field, catalog) } else { Reply {} }
   reply.with_error(refusal)
 }
 
 fn Session.carry_out(edit self, request: Request, catalog: Catalog) -> Reply fails Refusal {
+  proved require @is_valid(catalog)
+
   // A request that's refused changes nothing.
   claim if fails { identical(self, old self) }
 
@@ -69,7 +95,55 @@ fn select(edit field: Field, catalog: Catalog) -> Text fails Refusal {
   title
 }
 
+// ## Replies
+
+spec fn Session.is_shown_by(self, reply: Reply, catalog: Catalog) -> Bool {
+  field = @field else return reply == Reply { error: reply.error }
+  shows(reply, field, catalog)
+}
+
+// Whether the reply has the field's mode, text and cursor, and the right page of its matches.
+spec fn shows(reply: Reply, field: Field, catalog: Catalog) -> Bool {
+  reply.mode == field.mode.name
+    and reply.settled.char_list() == field.before + field.after
+    and reply.cursor == field.before.size
+    and field.before + reply.unfinished.char_list() == field.up_to_cursor()
+    and has_page(reply, catalog.matches(field), catalog)
+    and if field.mode is :choose and reply.total > 0 {
+      reply.skipped is some(skipped)
+        and reply.highlight is some(at)
+        and skipped % 10 == 0
+        and skipped + at == field.highlight
+        and at < reply.matches.size
+    } else {
+      reply.skipped is none and reply.highlight is none
+    }
+}
+
+spec fn shows_closed(reply: Reply, field: Field, catalog: Catalog) -> Bool {
+  reply.mode == "closed"
+    and reply.settled.char_list() == field.up_to_cursor() + field.after
+    and reply.cursor == field.up_to_cursor().size
+    and reply.unfinished.is_empty()
+    and has_page(reply, catalog.matches(field), catalog)
+    and reply.skipped is none
+    and reply.highlight is none
+}
+
+// Whether the reply counts all of these matches, and has the ten that follow those that it skips.
+spec fn has_page(reply: Reply, matches: [Int], catalog: Catalog) -> Bool {
+  skipped = reply.skipped else 0
+  reply.total == matches.size
+    and reply.matches.size == min(matches.size - skipped, 10)
+    and every i, text in reply.matches {
+      catalog.titles.get(matches[skipped + i]) is some(title) and title.text == text
+    }
+}
+
 fn show(field: Field, catalog: Catalog) -> Reply {
+  claim if is_highlight_valid(field, catalog) { shows(result, field, catalog) }
+  claim result.error is none and result.chosen is none
+
   matches = catalog.search(field)
   is_choosing = field.mode is :choose and not matches.is_empty()
   skipped = field.highlight - field.highlight % page_size

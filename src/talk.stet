@@ -19,6 +19,8 @@ pub const options: listener.Options = listener.Options {
 pub fn handle_connection(edit connection: listener.Connection, catalog: Catalog) {
   var session = Session.new()
   loop {
+    invariant session.is_valid(catalog)
+
     connection.mark_idle()  // A shutdown doesn't wait for a connection that is between requests.
     line = connection.read_line(max_line_size) catch :too_long { break }
     request = protocol.parse_request(line) else break
