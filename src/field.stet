@@ -173,16 +173,18 @@ pub fn Field.settle(edit self) {
 
 // ## Modes and the cursor
 
-// Asking for the mode that the field is in does nothing, so it doesn't break up a syllable.
+// Whether this is `was` in the given mode. No character is lost or doubled, and the cursor stays
+// where it was. Asking for the mode that the field is in does nothing, so it doesn't break up a
+// syllable.
+pub spec fn Field.has_switched(self, was: Field, mode: Mode) -> Bool {
+  @mode == mode
+    and @up_to_cursor() == was.up_to_cursor()
+    and @after == was.after
+    and if mode == was.mode { self == was } else { @unfinished is none and @highlight == 0 }
+}
+
 pub fn Field.set_mode(edit self, mode: Mode) {
-  // No character is lost or doubled, and the cursor stays where it was.
-  claim @up_to_cursor() == old @up_to_cursor() and @after == old @after
-  claim @mode == mode
-  claim if mode == old @mode {
-    identical(self, old self)
-  } else {
-    @unfinished is none and @highlight == 0
-  }
+  claim @has_switched(old self, mode)
 
   if mode == @mode { return }
   @settle()

@@ -1,7 +1,7 @@
 // One app's session: it carries out each request, and says what the app should show. Nothing here
 // waits.
 import ./catalog { Catalog }
-import ./field { Field }
+import ./field { Field, unfitness }
 import ./protocol { Reply, Request }
 import ./refusal { Refusal }
 
@@ -26,6 +26,13 @@ pub fn Session.answer(edit self, request: Request, catalog: Catalog) -> Reply us
 
   claim @is_valid(catalog)
 
+  // A request does what its name says. It's only refused for a reason, and then changes nothing.
+  claim if refusal_for(request, old @field, catalog) is some(refusal) {
+    result.error == refusal.name and result.chosen is none and identical(self, old self)
+  } else {
+    result.error is none and is_carried_out(request, old @field, @field, result.chosen, catalog)
+  }
+
   // The reply shows the field as it now is, or as it was left if this request closed it.
   claim match (old @field, @field) {
     (some(was), none) => shows_closed(result, was, catalog)
@@ -47,9 +54,6 @@ pub fn Session.refuse(self, refusal: Refusal, catalog: Catalog) -> Reply {
 
 fn Session.carry_out(edit self, request: Request, catalog: Catalog) -> Reply fails Refusal {
   proved require @is_valid(catalog)
-
-  // A request that's refused changes nothing.
-  claim if fails { identical(self, old self) }
 
   match request {
     :open(text) => @field = Field.new(text)
@@ -93,6 +97,50 @@ fn select(edit field: Field, catalog: Catalog) -> Text fails Refusal {
   title = catalog.titles[position].text
   field = Field.new(title) catch _ { panic("the catalog's titles fit in a field") }
   title
+}
+
+// ## What each request does
+
+// Why the request has to be refused, or none if it has to be carried out.
+spec fn refusal_for(request: Request, open_field: Field?, catalog: Catalog) -> Refusal? {
+  if request is :open(text) { return unfitness(text) }
+  field = open_field else return :not_open
+  match request {
+    :open(_) | :close | :set_mode(_) => none
+    :type_key(key) => field.key_refusal(key)
+    :backspace => if field.mode is :choose { :wrong_mode } else { none }
+    :move_cursor(_) => if field.mode is :cursor { none } else { :wrong_mode }
+    :move_highlight(_) => if field.mode is :choose { none } else { :wrong_mode }
+    :select => {
+      if field.mode is not :choose { return :wrong_mode }
+      if catalog.matches(field).is_empty() { :no_match } else { none }
+    }
+  }
+}
+
+// Whether the request turns the first field into the second, and chooses this title.
+spec fn is_carried_out(
+  request: Request,
+  first: Field?,
+  second: Field?,
+  chosen: Text?,
+  catalog: Catalog,
+) -> Bool {
+  if (chosen is not none) != (request is :select) { return false }
+  now = second else return request is :close
+  if request is :open(text) { return now.is_new(text) }
+  was = first else return false
+  match request {
+    :open(_) | :close => false
+    :type_key(key) => now.has_typed(was, key)
+    :backspace => now.has_erased(was)
+    :set_mode(mode) => now.has_switched(was, mode)
+    :move_cursor(move) => now.has_moved(was, move)
+    :move_highlight(direction) => now.has_stepped(was, direction, catalog.matches(was).size)
+    :select => catalog.matches(was).get(was.highlight) is some(position)
+      and chosen == catalog.titles[position].text
+      and now.is_new(catalog.titles[position].text)
+  }
 }
 
 // ## Replies
