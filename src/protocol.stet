@@ -13,8 +13,27 @@ pub type Request =
   | move_highlight(Direction)
   | select
 
+// Whether the line is one that README.md gives for this request.
+spec fn is_line_for(line: [u8], request: Request) -> Bool {
+  match request {
+    :open(text) => line == "open ".bytes + text.bytes or (line == "open" and text.is_empty())
+    :close => line == "close"
+    :type_key(key) => line == "type ".bytes + "{key}".bytes or (line == "space" and key == ' ')
+    :backspace => line == "backspace"
+    :set_mode(mode) => line == "mode ".bytes + mode.name.bytes
+    :move_cursor(move) => line == move.name
+    :move_highlight(direction) => line == direction.name
+    :select => line == "select"
+  }
+}
+
 // Returns none for a line that isn't a command.
 pub fn parse_request(line: [u8]) -> Request? {
+  claim if result is some(request) { is_line_for(line, request) }
+  claim every request: Request {
+    if is_line_for(line, request) { result == request }
+  }
+
   match (try line.utf8()).cut(' ') {
     ("open", text) => :open(text else "")
     ("close", none) => :close
@@ -51,4 +70,8 @@ pub fn Reply.with_error(take self, refusal: Refusal) -> Reply {
   Reply { ..self, error: refusal.name }
 }
 
-pub fn Reply.line(self) -> Text { "{json.encode(self)}\n" }
+pub fn Reply.line(self) -> Text {
+  claim result.ends_with("\n") and json.spells(result.bytes[..result.size - 1], self)
+
+  "{json.encode(self)}\n"
+}

@@ -1,6 +1,6 @@
 // Handles one connection: it reads each line, and sends the session's reply.
 import net
-import server/listener
+import server/listener { Connection }
 import ./catalog { Catalog }
 import ./protocol { Reply }
 import ./session { Session }
@@ -16,7 +16,27 @@ pub const options: listener.Options = listener.Options {
   memory_per_connection: 64 << 10,
 }
 
-pub fn handle_connection(edit connection: listener.Connection, catalog: Catalog) {
+pub fn handle_connection(edit connection: Connection, catalog: Catalog) {
+  // The request that's carried out is the one on the line that was just read.
+  claim before Session.answer(_, request, _) {
+    last Connection.read_line returned line and protocol.parse_request(line) == request
+  }
+
+  // Each line is carried out once and gets one reply, before the next is read.
+  claim before Connection.read_line(_, _) {
+    Session.answer.calls.size == Connection.read_line.calls.size
+      and Connection.send.calls.size == Connection.read_line.calls.size
+  }
+
+  // That reply is the session's, unless the line wasn't carried out.
+  claim before Connection.send(_, bytes) {
+    if Session.answer.calls.size == Connection.read_line.calls.size {
+      last Session.answer returned reply and bytes == reply.line()
+    } else {
+      last Session.refuse(_, :bad_request, _) returned refusal and bytes == refusal.line()
+    }
+  }
+
   var session = Session.new()
   loop {
     invariant session.is_valid(catalog)
