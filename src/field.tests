@@ -19,6 +19,24 @@ test "only the letters of the keyboard are typed" {
   expect field.picture() == "가[]"
 }
 
+test "each mode takes the keys that README.md lists, and no others" {
+  punctuation = " !\"#$%&'()*+,-./:;<=>?@[\\]^_`\{|}~"
+  mode = each(Mode.all)
+  listed = match mode {
+    :hangul =>
+      "ㄱㄲㄴㄷㄸㄹㅁㅂㅃㅅㅆㅇㅈㅉㅊㅋㅌㅍㅎㅏㅐㅑㅒㅓㅔㅕㅖㅗㅛㅜㅠㅡㅣ0123456789{punctuation}"
+    :latin => "abcdefghijklmnopqrstuvwxyzABCDEFGHIJKLMNOPQRSTUVWXYZ0123456789{punctuation}"
+    :cursor | :choose => ""
+  }
+
+  var taken = List<Char>()
+  for code in 0..0x11_0000 {
+    if Char.of(u32(code)) is some(key) and mode.has_key(key) { taken.push(key) }
+  }
+
+  expect taken == listed.char_list().sorted()
+}
+
 test "Backspace removes letters, and then whole syllables" {
   var field = Field.new("")
   field.type_all("ㅌㅗㅇㄷㅏㄹㄱㅇ")

@@ -89,6 +89,27 @@ test "a title is chosen by its initials" with scenarios {
   })
 }
 
+// The other tests read replies by the server's own type, so they wouldn't see a member renamed.
+test "replies are written exactly as README.md shows them" with scenarios {
+  with_server(() => {
+    requests = ["open 무", "type ㅎ", "mode choose", "select", `open "\`, "close", "close"]
+    written = write_bytes("tv", "{requests.join("\n")}\n", 1s).bytes().utf8_lossy()
+    everything = `"matches":["무사","정도전","런닝맨","무한도전"],"total":4}`
+    expect written.lines() == [
+      `{"mode":"hangul","settled":"무","unfinished":"","cursor":1,"matches":["무사","무한도전"],"total":2}`,
+      `{"mode":"hangul","settled":"무","unfinished":"ㅎ","cursor":1,"matches":["무한도전"],"total":1}`,
+      `{"mode":"choose","settled":"무ㅎ","unfinished":"","cursor":2,"matches":["무한도전"],"total":1,`
+        + `"skipped":0,"highlight":0}`,
+      `{"mode":"hangul","settled":"무한도전","unfinished":"","cursor":4,"matches":["무한도전"],"total":1,`
+        + `"chosen":"무한도전"}`,
+      `{"mode":"hangul","settled":"\"\\","unfinished":"","cursor":2,` + everything,
+      `{"mode":"closed","settled":"\"\\","unfinished":"","cursor":2,` + everything,
+      `{"error":"not_open","mode":"closed","settled":"","unfinished":"","cursor":0,"matches":[],`
+        + `"total":0}`,
+    ]
+  })
+}
+
 test "apps that type at the same time each have their own field" with scenarios {
   with_server(() => {
     keys = ["ㄱ", "ㄴ", "ㄷ"]

@@ -42,6 +42,20 @@ expect finds("1ㅂ2ㅇ", "1박 2일") and finds("놀면뭐하니", "놀면 뭐�
 expect finds("snl코", "SNL 코리아") and finds("POKEM", "Pokémon")
 expect finds("시즌ii", "시즌Ⅱ") and finds("lego무비", "LEGO™ 무비") and finds("서유", "新 서유기")
 
+// A search compares the right keys for every letter that stands alone, and for all of ASCII.
+fn compared(text: Str) -> Text { Text.from_chars(search_keys(text.char_list())) }
+
+expect compared("ㄳㄵㄶㄺㄻㄼㄽㄾㄿㅀㅄ") == "ㄱㅅㄴㅈㄴㅎㄹㄱㄹㅁㄹㅂㄹㅅㄹㅌㄹㅍㄹㅎㅂㅅ"
+expect compared("ㅘㅙㅚㅝㅞㅟㅢ") == "ㅗㅏㅗㅐㅗㅣㅜㅓㅜㅔㅜㅣㅡㅣ"
+
+expect compared(Text.from_chars(List.filled_by(128, code => Char(u8(code)))))
+  == "0123456789" + "abcdefghijklmnopqrstuvwxyz".repeat(2)
+
+test "no letter of the keyboard is ignored or taken for another" {
+  letters = "ㄱㄲㄴㄷㄸㄹㅁㅂㅃㅅㅆㅇㅈㅉㅊㅋㅌㅍㅎㅏㅐㅑㅒㅓㅔㅕㅖㅗㅛㅜㅠㅡㅣ"
+  expect compared(letters) == letters
+}
+
 // ## A plain version
 
 // Each syllable is written out by hand, and every way of shortening the title is tried.

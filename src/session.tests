@@ -71,6 +71,14 @@ test "choosing and editing don't mix" {
 
 // ## Typing a title
 
+test "a title with a lone vowel stays among the matches while its initials are typed" {
+  catalog = Catalog.parse("뉴ㅠ가")
+  var session = Session.new()
+  for line in ["open", "type ㄴ", "type ㅠ", "type ㄱ", "type ㅏ"] {
+    expect session.ask(catalog, [line]).matches == ["뉴ㅠ가"]
+  }
+}
+
 type SyllableCode = Int where 0xac00 <= it <= 0xd7a3
 data Piece { code: SyllableCode, is_shortened: Bool, has_space: Bool, has_slip: Bool }
 type Pieces = List<Piece> where 1 <= it.size <= 6
