@@ -29,6 +29,7 @@ spec fn is_line_for(line: [u8], request: Request) -> Bool {
 
 // Returns none for a line that isn't a command.
 pub fn parse_request(line: [u8]) -> Request? {
+  claim never panics
   claim if result is some(request) { is_line_for(line, request) }
   claim every request: Request {
     if is_line_for(line, request) { result == request }

@@ -25,6 +25,8 @@ pub fn Session.answer(edit self, request: Request, catalog: Catalog) -> Reply us
   proved require @is_valid(catalog)
 
   claim @is_valid(catalog)
+  claim never panics
+  claim terminates
 
   // A request does what its name says. It's only refused for a reason, and then changes nothing.
   claim if refusal_for(request, old @field, catalog) is some(refusal) {
@@ -85,6 +87,8 @@ fn Session.open_field(self) -> edit Field fails Refusal { @field else fail Refus
 
 // Replaces the field's text with the highlighted title, and returns that title.
 fn select(edit field: Field, catalog: Catalog) -> Text fails Refusal {
+  proved require is_highlight_valid(field, catalog)
+
   // The viewer gets the title that the last reply highlighted.
   claim if succeeds and show(old field, catalog) returns shown {
     shown.highlight is some(at) and shown.matches.get(at) == result
@@ -189,7 +193,9 @@ spec fn has_page(reply: Reply, matches: [Int], catalog: Catalog) -> Bool {
 }
 
 fn show(field: Field, catalog: Catalog) -> Reply {
-  claim if is_highlight_valid(field, catalog) { shows(result, field, catalog) }
+  proved require is_highlight_valid(field, catalog)
+
+  claim shows(result, field, catalog)
   claim result.error is none and result.chosen is none
 
   matches = catalog.search(field)
