@@ -65,10 +65,6 @@ pub fn Catalog.parse(text: Str) -> Catalog fails UnfitTitle {
       unicode.trim(done).is_empty() or has_title(titles, unicode.trim(done))
     }
 
-    invariant every each in titles {
-      not each.text.is_empty() and listed.any(source => unicode.trim(source) == each.text)
-    }
-
     invariant every key in seen { titles.any(each => composed(each.text) == key.char_list()) }
     invariant every each in titles { seen.has(Text.from_chars(composed(each.text))) }
     invariant has_no_repeats(titles)

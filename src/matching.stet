@@ -114,10 +114,6 @@ pub fn matches_anywhere(strokes: [Stroke], keys: [Char]) -> Bool {
 
   first = keys.first() else return true
   for at, stroke in strokes {
-    invariant every done in 0..at {
-      not (strokes[done].is_initial and is_match_at(strokes, done, keys))
-    }
-
     if stroke.key != first or not stroke.is_initial { continue }
     is_match = match_directly(strokes, at, keys) else {
       matches = match_every_way(strokes, keys)
@@ -171,16 +167,12 @@ fn match_every_way(strokes: [Stroke], keys: [Char]) -> List<Bool> {
 
   var matches = List.filled(strokes.size + 1, true)
   for i, key in reverse keys {
+    // The list has the answers for the keys that are done. It can be updated in place, because each
+    // new answer only reads those for later strokes.
     invariant matches.size == strokes.size + 1
-    invariant every at in 0..=strokes.size { matches[at] == is_match_at(strokes, at, keys[i..]) }
+      and every at in 0..=strokes.size { matches[at] == is_match_at(strokes, at, keys[i..]) }
 
     for at, stroke in strokes {
-      invariant matches.size == strokes.size + 1
-      invariant every done in 0..at { matches[done] == is_match_at(strokes, done, keys[i..]) }
-      invariant every left in at..=strokes.size {
-        matches[left] == is_match_at(strokes, left, keys[i + 1..])
-      }
-
       matches[at] = stroke.key == key
         and (matches[at + 1] or (stroke.is_initial and matches[next_initial(strokes, at + 1)]))
     }

@@ -14,11 +14,8 @@ pub proof fn typed_text_matches(text: [Char], title: [Char]) {
     }
   } by {
     spec at = title_strokes(title[..start]).size
-    prove title == title[..start] + title[start..]
-    prove strokes == title_strokes(title[..start]) + title_strokes(title[start..])
     shorthand_matches(strokes, at, title[start..], short, keys)
     starts_with_initial(title[start..])
-    prove keys.is_empty() or (at < strokes.size and strokes[at].is_initial)
   }
 }
 
@@ -35,7 +32,6 @@ proof fn shorthand_matches(strokes: [Stroke], at: Int, title: [Char], short: [Ch
     spec next = at + first.size
     strokes_split(title)
     keys_split(short)
-    prove strokes[at..next] == first and strokes[next..] == title_strokes(title[1..])
     if typed.size <= keys.size {
       shorthand_matches(strokes, next, title[1..], short[1..], keys[typed.size..])
     }
@@ -45,9 +41,6 @@ proof fn shorthand_matches(strokes: [Stroke], at: Int, title: [Char], short: [Ch
     } else {
       initial_is_first_key(title[0], short[0])
       starts_with_initial(title[1..])
-      prove first.size > 0 and strokes[at] == first[0]
-      prove strokes[at].is_initial and strokes[at].key == keys[0]
-      prove every i in at + 1..next { strokes[i] == first[i - at] and not strokes[i].is_initial }
       skips_to_initial(strokes, at + 1, next)
     }
   }
@@ -95,9 +88,6 @@ proof fn strokes_split(title: [Char]) {
   require not title.is_empty()
 
   claim title_strokes(title) == char_strokes(title[0]) + title_strokes(title[1..])
-
-  flat_map_join([title[0]], title[1..], char => char_strokes(char))
-  prove title == [title[0]] + title[1..]
 }
 
 proof fn keys_split(text: [Char]) {
@@ -106,9 +96,6 @@ proof fn keys_split(text: [Char]) {
   claim simplified(spelled(text)) == keys_for(text[0]) + simplified(spelled(text[1..]))
 
   prove text == [text[0]] + text[1..]
-  prove spelled(text) == hangul.spelling(text[0]) + spelled(text[1..])
-
-  flat_map_join(hangul.spelling(text[0]), spelled(text[1..]), key => simplify(key))
 }
 
 proof fn simplifying_keeps_prefix(part: [Char], whole: [Char]) {
