@@ -24,10 +24,13 @@
 ## Other rules
 - Two consonants pair up only as a final, so ㄱ and ㅅ alone stay two initials. ㄱ twice is never ㄲ.
 - A double consonant is a letter of its own in a search too, so ㄱ doesn't find 꽃.
+- A vowel that stands alone in a title has to be typed, even among initials: ㄴㅠㄱ finds 뉴ㅠ가, and
+  ㄴㄱ doesn't. If it's a pair, such as ㅘ, its first letter is enough.
 - A settled syllable is never reopened, by Backspace or by coming back to `hangul`.
 - Asking for the current mode does nothing, and leaves the syllable unfinished.
 - A move or a Backspace at the edge of the text or of the matches does nothing, and isn't an error.
 - The highlight starts at the first match each time that the mode changes to `choose`.
+- The reply to `close` has the first page of matches and no highlight, even from `choose`.
 - The text after the cursor is matched separately, anywhere in the title.
 - A character that can't be typed, such as a Chinese one or an emoji, is ignored in a search. A field
   with nothing to search for matches every title.

@@ -73,24 +73,56 @@ Each key searches the whole catalog, which takes about 8 ms of one core for 100,
 
 ## What's proved
 
+**Typing**
 - Spelled out as keys, the text gains exactly the key that was typed, at the cursor, however the
   syllables regroup.
-- A vowel moves the last consonant of a final into the next syllable.
+- A letter that can finish or extend the unfinished syllable joins it. A vowel moves the last
+  consonant of a final into the next syllable.
 - Backspace in an unfinished syllable removes only its last letter.
 - Changing modes or moving the cursor never loses, doubles or reorders a character.
-- With the cursor at the end, a search finds every loaded title whose keys begin with the field's
-  keys, whichever syllables they're attached to.
-- `select` gives the title that the field's reply highlights.
-- A refused request changes nothing, and a field never holds over 500 characters.
 
-The rest is only tested. That includes the tables of letters (on all 11,172 syllables), which keys
-each mode accepts, reading the catalog, that each request calls the right function, and how a field
-and its matches are written in a reply. In matching, it includes initials, matches inside a title or
-around the cursor, the characters that are ignored, that other titles don't match, and that a title
-that's typed from its start never moves down the list.
+**Searching**
+- Every title in the catalog's text is loaded, once, and nothing else is. That text is only refused
+  for a title that's too long or has a control character.
+- A title that's being typed correctly is among the matches. It may be typed from any of its
+  characters, with any syllables as just their initials, whichever syllables the keys are attached
+  to. Any text after the cursor has to be such a piece of the title too.
+- The matches are exactly the titles whose keys match, each once. Those that match from their start
+  come first, and then those with fewer letters.
+
+**Requests and replies**
+- A line is read as a request if, and only if, it's that request's line in the table above.
+- Each request does what the table says, or is refused with the error that applies. A refused one
+  changes nothing, and a field never holds over 500 characters.
+- A reply's mode, text, cursor, page, total and highlight are those of the field and its search, and
+  its JSON says just that. `select` gives the title that was highlighted.
+- Each line is carried out once, and its own reply is sent before the next is read.
+- Reading a line as a request and carrying it out never panics. Carrying it out always ends, and
+  can't reach another app's field.
+
+The proofs suppose that there's enough memory. They stop at the calls that read and send a line, and
+at the text that was read from the catalog's file.
+
+## What's only tested
+
+The proofs take these as given, so a mistake in one would leave them true:
+- The tables of letters, and so the keys that spell each syllable. All 11,172 are tested.
+- Which keys each mode accepts, on every character.
+- Which characters a search ignores or simplifies, such as spaces, accents and capitals.
+- The number 500, and the names of the modes, moves, errors and a reply's members.
+
+Nothing is proved about these:
+- That titles with equally many letters keep the catalog's order, and that one that's typed from its
+  start never moves down the list.
+- Starting up, reading the catalog's file, and the messages about a bad one.
+- The connection: that each has a field of its own from one line to the next, that a bad line closes
+  it, the `busy` reply, the 30 minutes and shutting down.
+- Speed and memory. A script tries 100,000 titles and 100 apps, but sets no limit on either.
+
+Whole sessions and matching are also compared with plain versions, which have their own tables.
 
 ## The code
 
 From the bottom up, src/ has `letters` and `hangul` (the alphabet), `composer` (syllables), `field`
 (modes and editing), `matching` and `catalog` (search), `protocol` and `session` (requests and
-replies), and `talk` and `main` (the network).
+replies), and `talk` and `main` (the network). The lemmas about matching are in src/proofs/.
