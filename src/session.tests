@@ -79,6 +79,27 @@ test "a title with a lone vowel stays among the matches while its initials are t
   }
 }
 
+// The slip leaves 가ㄴ도, and the look at the suggestions leaves 뭏ㅏㄴ. Both have the title's
+// keys.
+test "a title stays among the matches when the cursor goes inside a syllable that was split" {
+  (title, lines) = each(
+    (
+      "간도",
+      ["open", "type ㄱ", "type ㅏ", "type ㄴ", "type ㅏ", "backspace", "type ㄷ", "type ㅗ"],
+    ),
+    (
+      "무한도전",
+      ["open", "type ㅁ", "type ㅜ", "type ㅎ", "mode choose", "mode hangul", "type ㅏ", "type ㄴ"],
+    ),
+  )
+  catalog = Catalog.parse("{title}\n런닝맨")
+  var session = Session.new()
+  expect session.ask(catalog, lines).matches == [title]
+  for line in ["mode cursor", "left", "left", "left"] {
+    expect session.ask(catalog, [line]).matches == [title]
+  }
+}
+
 type SyllableCode = Int where 0xac00 <= it <= 0xd7a3
 data Piece { code: SyllableCode, is_shortened: Bool, has_space: Bool, has_slip: Bool }
 type Pieces = List<Piece> where 1 <= it.size <= 6
