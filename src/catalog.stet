@@ -79,9 +79,12 @@ pub fn Catalog.parse(text: Str) -> Catalog fails UnfitTitle {
   Catalog { titles }
 }
 
+// Either the whole text is right, wherever the cursor is in it, or a gap is being filled between
+// two pieces that are.
 spec fn is_being_typed(title: Title, field: Field) -> Bool {
-  is_typed_from(field.up_to_cursor(), composed(title.text))
-    and is_typed_from(field.after, composed(title.text))
+  chars = composed(title.text)
+  is_typed_from(field.up_to_cursor() + field.after, chars)
+    or (is_typed_from(field.up_to_cursor(), chars) and is_typed_from(field.after, chars))
 }
 
 type Placing = from_start | from_inside | absent
