@@ -31,7 +31,8 @@
 - A move or a Backspace at the edge of the text or of the matches does nothing, and isn't an error.
 - The highlight starts at the first match each time that the mode changes to `choose`.
 - The reply to `close` has the first page of matches and no highlight, even from `choose`.
-- The text after the cursor is matched separately, anywhere in the title.
+- The text after the cursor may carry on from the text before it, or match separately, anywhere in
+  the title. So a title that the whole text finds is found wherever the cursor is.
 - A character that can't be typed, such as a Chinese one or an emoji, is ignored in a search. A field
   with nothing to search for matches every title.
 - The text that `open` or `select` puts in a field is converted to NFC.

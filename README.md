@@ -86,7 +86,7 @@ Each key searches the whole catalog, which takes about 8 ms of one core for 100,
   for a title that's too long or has a control character.
 - A title that's being typed correctly is among the matches. It may be typed from any of its
   characters, with any syllables as just their initials, whichever syllables the keys are attached
-  to. Any text after the cursor has to be such a piece of the title too.
+  to, and wherever the cursor is. The two sides of the cursor may also be separate pieces of it.
 - The matches are exactly the titles whose keys match, each once. Those that match from their start
   come first, and then those with fewer letters.
 

@@ -90,9 +90,12 @@ spec fn is_being_typed(title: Title, field: Field) -> Bool {
 type Placing = from_start | from_inside | absent
 
 // The text after the cursor is looked for separately, anywhere in the title, so that a title stays
-// among the matches while a gap in the middle of it is being filled.
+// among the matches while a gap in the middle of it is being filled. It may also just carry on from
+// the cursor, which can be inside one of the title's syllables, as in 가|ㄴ도 for 간도.
 spec fn placing(title: Title, typed: [Char], rest: [Char]) -> Placing {
-  if not is_match_anywhere(title.strokes, rest) { return :absent }
+  has_rest =
+    is_match_anywhere(title.strokes, rest) or is_match_anywhere(title.strokes, typed + rest)
+  if not has_rest { return :absent }
   if is_match_at(title.strokes, 0, typed) { return :from_start }
   if is_match_anywhere(title.strokes, typed) { :from_inside } else { :absent }
 }
@@ -124,12 +127,15 @@ pub fn Catalog.search(self, field: Field) -> List<Size> {
 
   typed = matching.search_keys(field.up_to_cursor())
   rest = matching.search_keys(field.after)
+  whole = typed + rest
   var from_start = List<Size>(), from_inside = List<Size>()
   for position, title in @titles {
     invariant from_start == placed(@titles, position, typed, rest, :from_start)
     invariant from_inside == placed(@titles, position, typed, rest, :from_inside)
 
-    if not matching.matches_anywhere(title.strokes, rest) { continue }
+    has_rest = matching.matches_anywhere(title.strokes, rest)
+      or matching.matches_anywhere(title.strokes, whole)
+    if not has_rest { continue }
     if matching.matches_at(title.strokes, 0, typed) {
       from_start.push(position)
     } else if matching.matches_anywhere(title.strokes, typed) {
@@ -142,6 +148,9 @@ pub fn Catalog.search(self, field: Field) -> List<Size> {
   } by {
     matching.typed_text_matches(field.up_to_cursor(), composed(title.text))
     matching.typed_text_matches(field.after, composed(title.text))
+    matching.typed_text_matches(field.up_to_cursor() + field.after, composed(title.text))
+    matching.keys_join(field.up_to_cursor(), field.after)
+    matching.beginning_is_typed(field.up_to_cursor(), field.after, composed(title.text))
     prove placing(title, typed, rest) != :absent
   }
 

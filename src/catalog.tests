@@ -32,3 +32,10 @@ test "a title stays among the matches while its middle is typed" {
     expect catalog.found(field) == ["무한도전"]
   }
 }
+
+test "the text after the cursor only starts inside a syllable if it carries on from the cursor" {
+  var field = Field.new(each("ㄴ도", "도ㄴ도"))
+  field.set_mode(:cursor)
+  for _ in 0..2 { field.move_cursor(:left) }
+  expect Catalog.parse("간도").found(field).is_empty()
+}

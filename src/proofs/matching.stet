@@ -19,6 +19,17 @@ pub proof fn typed_text_matches(text: [Char], title: [Char]) {
   }
 }
 
+pub proof fn beginning_is_typed(first: [Char], second: [Char], title: [Char]) {
+  claim if is_typed_from(first + second, title) { is_typed_from(first, title) }
+
+  keys_join(first, second)
+}
+
+pub proof fn keys_join(first: [Char], second: [Char]) {
+  claim simplified(spelled(first + second))
+    == simplified(spelled(first)) + simplified(spelled(second))
+}
+
 proof fn shorthand_matches(strokes: [Stroke], at: Int, title: [Char], short: [Char], keys: [Char]) {
   require 0 <= at <= strokes.size and strokes[at..] == title_strokes(title)
   require is_shorthand(short, title) and is_prefix(keys, simplified(spelled(short)))
