@@ -42,6 +42,10 @@ expect finds("1ㅂ2ㅇ", "1박 2일") and finds("놀면뭐하니", "놀면 뭐�
 expect finds("snl코", "SNL 코리아") and finds("POKEM", "Pokémon")
 expect finds("시즌ii", "시즌Ⅱ") and finds("lego무비", "LEGO™ 무비") and finds("서유", "新 서유기")
 
+// Unicode doesn't split these letters into a plain one and an accent.
+expect finds("bjorn", "Bjørn") and finds("lodz", "Łódź") and finds("dao", "Đảo")
+expect finds("kirmizi", "Kırmızı") and finds("aeon", "Æon Flux") and finds("strasse", "Straße")
+
 // A search compares the right keys for every letter that stands alone, and for all of ASCII.
 fn compared(text: Str) -> Text { Text.from_chars(search_keys(text.char_list())) }
 
