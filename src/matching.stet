@@ -2,6 +2,7 @@
 // no difference which syllable a consonant is attached to: 뭏 is ㅁㅜㅎ, which is how 무한 begins.
 part proofs/matching
 
+import text_search
 import unicode
 import ./hangul { Block, spelled }
 import ./letters { Final, Letter }
@@ -37,7 +38,7 @@ fn simplify(key: Char) -> List<Char> {
   if Letter.of(key) is not none { return [key] }
   if Final.all.first_where(final => final.char == key) is some(pair) { return pair.letters() }
   if unicode.is_punctuation_or_symbol(key) { return [] }  // or ™ would become "tm"
-  unicode.nfkd("{key}").lower_ascii().char_list().filter(char => char is 'a'..='z' | '0'..='9')
+  text_search.fold(unicode.nfkd("{key}")).char_list().filter(char => char is 'a'..='z' | '0'..='9')
 }
 
 // ## Titles
