@@ -36,6 +36,9 @@ test "the longest title is searched in time, though every syllable is ambiguous"
   expect not finds("나".repeat(499) + "ㅋ", title)
 }
 
+// These are ㅋㅋ as NFKC leaves it, and at half width.
+expect finds("ㅋㅋ", "\u{110f}\u{110f} 쇼") and finds("ㅋㅋ", "\u{ffbb}\u{ffbb} 쇼")
+
 // Spaces, punctuation, accents and capitals make no difference.
 expect finds("나혼자", "나 혼자 산다") and finds("무 한", "무한도전")
 expect finds("1ㅂ2ㅇ", "1박 2일") and finds("놀면뭐하니", "놀면 뭐하니?")
