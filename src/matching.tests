@@ -63,6 +63,25 @@ test "no letter of the keyboard is ignored or taken for another" {
   expect compared(letters) == letters
 }
 
+// Unicode says which characters are forms of one letter, so this needs no table of its own.
+test "every form of a Hangul letter has that letter's keys" {
+  letters = List.filled_by(51, i => "{Char.of(u32(0x3131 + i)) else panic("not a character")}")
+  keys = Map.of(letters, letter => (unicode.nfkd(letter), compared(letter)))
+  for code in 0..0x1_0000 {
+    char = Char.of(u32(code)) else continue
+    if unicode.is_letter(char) and keys.get(unicode.nfkd("{char}")) is some(expected) {
+      expect compared("{char}") == expected
+    }
+  }
+}
+
+test "every syllable has the same keys when it's taken apart" {
+  for code in 0xac00..=0xd7a3 {
+    syllable = "{Char.of(u32(code)) else panic("not a character")}"
+    expect compared(unicode.nfd(syllable)) == compared(syllable)
+  }
+}
+
 // ## A plain version
 
 // Each syllable is written out by hand, and every way of shortening the title is tried.
