@@ -33,6 +33,8 @@
 - The reply to `close` has the first page of matches and no highlight, even from `choose`.
 - The text after the cursor may carry on from the text before it, or match separately, anywhere in
   the title. So a title that the whole text finds is found wherever the cursor is.
+- A Hangul letter's conjoining and half-width forms count as that letter in a search. æ, œ and ß
+  count as ae, oe and ss.
 - A character that can't be typed, such as a Chinese one or an emoji, is ignored in a search. A field
   with nothing to search for matches every title.
 - The text that `open` or `select` puts in a field is converted to NFC.

@@ -5,7 +5,7 @@ part proofs/matching
 import text_search
 import unicode
 import ./hangul { Block, spelled }
-import ./letters { Final, Letter }
+import ./letters { Consonant, Final, Letter, Medial }
 
 // ## Keys
 
@@ -36,9 +36,23 @@ fn char_keys(char: Char) -> List<Char> {
 // Whatever can't be typed, such as an emoji or a Chinese character, counts for nothing.
 fn simplify(key: Char) -> List<Char> {
   if Letter.of(key) is not none { return [key] }
-  if Final.all.first_where(final => final.char == key) is some(pair) { return pair.letters() }
   if unicode.is_punctuation_or_symbol(key) { return [] }  // or ™ would become "tm"
-  text_search.fold(unicode.nfkd("{key}")).char_list().filter(char => char is 'a'..='z' | '0'..='9')
+  plain = unicode.nfkd("{key}")
+  if conjoining_keys.get(plain) is some(keys) { return keys }
+  text_search.fold(plain).char_list().filter(char => char is 'a'..='z' | '0'..='9')
+}
+
+// The keys for each of Unicode's conjoining letters, which NFKD turns every other form of a Hangul
+// letter into. A consonant has one as an initial and another as a final.
+const conjoining_keys: Map<Text, List<Char>> = Map.of_pairs(
+  Consonant.all.map(each => (unicode.nfkd("{each.char}"), List.filled(1, each.char)))
+    + Medial.all.map(each => (unicode.nfkd("{each.char}"), each.letters()))
+    + Final.all.map(each => (unicode.nfkd("{each.char}"), each.letters()))
+    + Final.all.map(each => (conjoining_final(each), each.letters()))
+)
+
+fn conjoining_final(final: Final) -> Text {
+  "{Char.of(u32(0x11a8 + Int(final))) else panic("every final is a character")}"
 }
 
 // ## Titles
