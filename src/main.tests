@@ -122,6 +122,14 @@ test "apps that type at the same time each have their own field" with scenarios 
   })
 }
 
+// A search takes no time here, so this counts the server's writes instead of timing them.
+test "a reply doesn't wait for the keys that are queued behind it" with scenarios {
+  with_server(() => {
+    _ = ask("tv", ["open", "mode choose", "down", "down", "down"])
+    expect Net.write.calls.count(call => call.args.bytes.starts_with(`{"mode"`)) == 5
+  })
+}
+
 test "a field's first text is composed, or refused if it's unfit" with scenarios {
   with_server(() => {
     decomposed = "\u{1112}\u{1161}\u{11ab}"
