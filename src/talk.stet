@@ -28,6 +28,12 @@ pub fn handle_connection(edit connection: Connection, catalog: Catalog) {
       and Connection.send.calls.size == Connection.read_line.calls.size
   }
 
+  // That reply has gone out by then. `send` alone holds it back while more lines are waiting, and
+  // each of those takes a search.
+  claim before Connection.read_line(_, _) {
+    after Connection.send(_, _) returned _ { Connection.flush returned _ }
+  }
+
   // That reply is the session's, unless the line wasn't carried out.
   claim before Connection.send(_, bytes) {
     if Session.answer.calls.size == Connection.read_line.calls.size {
