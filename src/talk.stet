@@ -51,6 +51,7 @@ pub fn handle_connection(edit connection: Connection, catalog: Catalog) {
     line = connection.read_line(max_line_size) catch :too_long { break }
     request = protocol.parse_request(line) else break
     connection.send(session.answer(request, catalog).line())
+    connection.flush()
   }
 
   // A bad line closes the connection, since the client may be speaking some other protocol.
