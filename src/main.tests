@@ -141,6 +141,11 @@ test "a field's first text is composed, or refused if it's unfit" with scenarios
   })
 }
 
+test "a connection can begin with text that looks like an HTTP request" with scenarios {
+  text = each("배우는 HTTP/1.1", "Learn HTTP/2", "/ HTTP/1.0")
+  with_server(() => { expect ask("tv", ["open {text}"]).settled == text })
+}
+
 test "a line that isn't a command gets the field once more, and a close" with scenarios {
   line = each(
     concat(["hello"]),
