@@ -146,6 +146,16 @@ test "a connection can begin with text that looks like an HTTP request" with sce
   with_server(() => { expect ask("tv", ["open {text}"]).settled == text })
 }
 
+test "a web page's request is refused, and the commands in its body aren't carried out"
+    with scenarios {
+  method = each("GET", "POST", "OPTIONS")
+  with_server(() => {
+    written = write_bytes("page", "{method} / HTTP/1.1\r\nHost: tv\r\n\r\nopen 가\n", 1s)
+    expect json.decode<Reply>(written.bytes()) == Reply { error: "bad_request" }
+    expect written.is_closed()
+  })
+}
+
 test "a line that isn't a command gets the field once more, and a close" with scenarios {
   line = each(
     concat(["hello"]),

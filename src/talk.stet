@@ -14,6 +14,10 @@ pub const options: listener.Options = listener.Options {
   shutdown_timeout: 4s,
   files_per_connection: 0,
   memory_per_connection: 64 << 10,
+
+  // Without this, the listener would take `open Learn HTTP/2` for a web page's request, and hang
+  // up. A real one doesn't begin with a command, so it's refused at its first line.
+  http: true,
 }
 
 pub fn handle_connection(edit connection: Connection, catalog: Catalog) {
