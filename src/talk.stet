@@ -47,6 +47,19 @@ pub fn handle_connection(edit connection: Connection, catalog: Catalog) {
     }
   }
 
+  // A line is only left undone if it's too long or isn't a command.
+  claim before Connection.send(_, _) {
+    Session.answer.calls.size == Connection.read_line.calls.size
+      or Connection.read_line failed :too_long
+      or (last Connection.read_line returned line and protocol.parse_request(line) is none)
+  }
+
+  // It only hangs up after it has refused a line, and that line gets a reply too.
+  claim if succeeds {
+    Connection.send.calls.size == Connection.read_line.calls.size
+      and Session.answer.calls.size + 1 == Connection.read_line.calls.size
+  }
+
   var session = Session.new()
   loop {
     invariant session.is_valid(catalog)
