@@ -175,6 +175,27 @@ test "a line that isn't a command gets the field once more, and a close" with sc
   })
 }
 
+test "a line may have 8,192 bytes before its ending, and no more" with scenarios {
+  ending = each("", "\r")
+  with_server(() => {
+    expect ask("tv", ["open {"a".repeat(8187)}{ending}"]).error == "field_full"
+    expect ask("tv", ["open {"a".repeat(8188)}{ending}"]).error == "bad_request"
+  })
+}
+
+test "a line may pause inside a letter, but not for a minute" with scenarios {
+  with_server(() => {
+    line = "open 가\n".bytes
+    _ = write_bytes("tv", line[..6], 1s)
+    wait(55s)
+    expect json.decode<Reply>(write_bytes("tv", line[6..], 1s).bytes()).settled == "가"
+
+    _ = write_bytes("tv", line[..6], 1s)
+    wait(61s)
+    expect write_bytes("tv", "", 1s).is_closed()
+  })
+}
+
 test "a field outlasts a long pause, but not half an hour" with scenarios {
   with_server(() => {
     _ = ask("tv", ["open 가"])
