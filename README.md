@@ -69,7 +69,8 @@ full or as its initial consonant, and the last may be partial. So 뭏, 무한ㄷ
 all find 무한도전. Spaces, punctuation, accents and capitals are ignored. Titles that match from their
 start come first, then those with fewer letters, then those that are earlier in the catalog.
 
-Each key searches the whole catalog, which takes about 8 ms of one core for 100,000 titles.
+Each key searches the whole catalog, which takes 8 to 20 ms of one core for 100,000 titles. That can
+double when there's text after the cursor, and `up`, `down` and `select` search twice.
 
 ## What's proved
 
@@ -96,7 +97,8 @@ Each key searches the whole catalog, which takes about 8 ms of one core for 100,
   changes nothing, and a field never holds over 500 characters.
 - A reply's mode, text, cursor, page, total and highlight are those of the field and its search, and
   its JSON says just that. `select` gives the title that was highlighted.
-- Each line is carried out once, and its own reply is sent before the next is read.
+- Each line is carried out once, and its own reply is sent before the next is read. Only a line
+  that's too long or isn't a command gets `bad_request`, and nothing is read after it.
 - Reading a line as a request and carrying it out never panics. Carrying it out always ends, and
   can't reach another app's field.
 
@@ -109,14 +111,14 @@ The proofs take these as given, so a mistake in one would leave them true:
 - The tables of letters, and so the keys that spell each syllable. All 11,172 are tested.
 - Which keys each mode accepts, on every character.
 - Which characters a search ignores or simplifies, such as spaces, accents and capitals.
-- The number 500, and the names of the modes, moves, errors and a reply's members.
+- The numbers 500 and 8,192, and the names of the modes, moves, errors and a reply's members.
 
 Nothing is proved about these:
 - That titles with equally many letters keep the catalog's order, and that one that's typed from its
   start never moves down the list.
 - Starting up, reading the catalog's file, and the messages about a bad one.
-- The connection: that each has a field of its own from one line to the next, that a bad line closes
-  it, the `busy` reply, the 30 minutes and shutting down.
+- The connection: that each has a field of its own from one line to the next, the `busy` reply, the
+  time limits and shutting down.
 - Speed and memory. A script tries 100,000 titles and 100 apps, but sets no limit on either.
 
 Whole sessions and matching are also compared with plain versions, which have their own tables.
