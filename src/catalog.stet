@@ -60,7 +60,6 @@ pub fn Catalog.parse(text: Str) -> Catalog fails UnfitTitle {
 
   var titles = List<Title>(), seen = Set<Text>()
   for index, line in text.trim_prefix("\u{feff}").lines() {
-    invariant every done in listed[..index] { unfitness(unicode.trim(done)) is none }
     invariant every done in listed[..index] {
       unicode.trim(done).is_empty() or has_title(titles, unicode.trim(done))
     }

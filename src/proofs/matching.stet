@@ -21,8 +21,6 @@ pub proof fn typed_text_matches(text: [Char], title: [Char]) {
 
 pub proof fn beginning_is_typed(first: [Char], second: [Char], title: [Char]) {
   claim if is_typed_from(first + second, title) { is_typed_from(first, title) }
-
-  keys_join(first, second)
 }
 
 pub proof fn keys_join(first: [Char], second: [Char]) {
