@@ -1,19 +1,9 @@
 # Notes
 
 ## Open questions about the spec
-- **Which keyboard?** The spec says "individual letters". We take the 33 letters of the standard
-  two-set (dubeolsik) keyboard. A 12-key layout such as Cheonjiin is left to the app.
-- **How many matches go in a reply?** One letter can match thousands of titles. A reply has one page
-  of them and the total, and the rest are reached in the mode for choosing.
-- **What does Backspace do just after a consonant has moved on?** It removes only the vowel, and the
-  settled syllable stays settled: 간 and ㅏ make 가나, and Backspace leaves 가ㄴ, not 간.
-- **Is the catalog's order a ranking?** We assume not, and suggest shorter titles first, so that one
-  that's typed in full isn't buried under its sequels. If it's by popularity, that should win.
-- **Is an emoji one character?** Backspace and the cursor go by code point, so in a title with 🇰🇷,
-  Backspace leaves half of the flag. They could go by what a viewer sees as one character instead.
-- **Should 英雄 or ㈜ be found by how it's read?** They're ignored, so 영웅 doesn't find 英雄, and 주대박
-  doesn't find ㈜대박. A title with nothing else is only listed while there's nothing to search for.
-  The catalog could give a reading beside each title.
+- **May a dot go past the end of a full field?** A press that would show over 500 characters is
+  refused, and dots count. So the pad can't finish a 500th character such as 거, which passes through
+  ㄱㆍ, though `type` can. We follow the ticket, and keep the limit.
 
 ## Rules that must always hold
 1. Every letter that I type appears once, in the order that I typed it, however the syllables regroup.
@@ -25,18 +15,35 @@
    the previous syllable.
 6. When I choose a title, I get the one that was highlighted.
 7. A key that's refused changes nothing, and nobody else's keys change my field.
+8. A title that I'm pressing correctly is among the matches after every press, even halfway through
+   a letter.
+9. Once its letter is closed, the number pad gives the same text as typing those letters would.
+10. Pressing never changes or takes back settled text.
 
 ## Other rules
+- `type` takes the 33 letters of the two-set (dubeolsik) keyboard, and `press` is Cheonjiin.
+- A reply has a page of 10 matches and the total. The rest are reached in `choose`.
+- Backspace just after a consonant has moved on removes only the vowel: 간 and ㅏ make 가나, and
+  Backspace leaves 가ㄴ. But if that ㅏ is still open, nothing was settled, so it leaves 간.
+- The catalog's order isn't a ranking. Shorter titles come first, and it only breaks ties.
+- Backspace and the cursor go by code point, so Backspace can leave half of 🇰🇷.
+- 英雄 and ㈜ aren't found by how they're read, so 영웅 doesn't find 英雄.
 - Two consonants pair up only as a final, so ㄱ and ㅅ alone stay two initials. ㄱ twice is never ㄲ.
 - A double consonant is a letter of its own in a search too, so ㄱ doesn't find 꽃.
 - A vowel that stands alone in a title has to be typed, even among initials: ㄴㅠㄱ finds 뉴ㅠ가, and
   ㄴㄱ doesn't. If it's a pair, such as ㅘ, its first letter is enough.
 - A settled syllable is never reopened, by Backspace or by coming back to `hangul`.
-- Asking for the current mode does nothing, and leaves the syllable unfinished.
+- Asking for the current mode does nothing, and leaves the syllable unfinished and the letter open.
+- A third 2 doesn't continue two dots, so it closes them and opens another. Once dots are closed,
+  Backspace removes them one at a time.
+- Open dots stand for a vowel to come, so a ㆍ in a title is skipped like punctuation, not pressed.
+- Backspace doesn't reopen the letter that the removed one's first press closed.
+- `press` with no character, or with more than one, is `bad_request`, as it is for `type`.
 - A move or a Backspace at the edge of the text or of the matches does nothing, and isn't an error.
 - In `cursor` and `choose`, `type` and `space` are refused with `bad_key`, and not `wrong_mode`.
 - The highlight starts at the first match each time that the mode changes to `choose`.
-- The reply to `close` has the first page of matches and no highlight, even from `choose`.
+- The reply to `close` has the first page of matches and no highlight, even from `choose`. They're
+  the matches of the closed text, without those that an open letter had added.
 - The text after the cursor may carry on from the text before it, or match separately, anywhere in
   the title. So a title that the whole text finds is found wherever the cursor is.
 - A Hangul letter's conjoining and half-width forms count as that letter in a search. æ, œ and ß
