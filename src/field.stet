@@ -2,6 +2,7 @@
 import unicode
 import ./composer
 import ./hangul { Block, spelled }
+import ./keypad { Alphabet, PadLetter }
 import ./letters { Letter }
 import ./refusal { Refusal }
 
@@ -9,16 +10,28 @@ pub const max_size = 500  // in characters, counting the unfinished one
 
 pub type Mode = hangul | latin | cursor | choose
 
+// The letter that's being pressed on the number pad, and what the field had before its first press.
+pub data OpenLetter { letter: PadLetter, before: List<Char>, unfinished: Block? }
+
+// An open letter is in `before` and `unfinished` just as if it had been typed, so closing it is
+// only a matter of forgetting `open`. Until then, the text that it pushed into `before` isn't
+// settled.
 pub type Field {
   pub readonly mode: Mode = :hangul,
-  pub readonly before: List<Char>,         // the settled text before the cursor
+  pub readonly before: List<Char>,         // the text before the cursor
   pub readonly unfinished: Block? = none,  // which is shown at the cursor
   pub readonly after: List<Char> = [],     // the settled text after the cursor
   pub readonly highlight: Size = 0,        // which of the matches is highlighted, while choosing
+  pub readonly open: OpenLetter? = none,
 }
   claim @before.size + (if @unfinished is none { 0 } else { 1 }) + @after.size <= max_size
   claim @unfinished is none or @mode is :hangul
   claim @highlight == 0 or @mode is :choose
+  claim if @open is some(open) {
+    @mode.alphabet() == open.letter.alphabet
+      and (open.unfinished is none or @mode is :hangul)
+      and open.is_typed_as(@before, @unfinished)
+  }
 
 // The text's characters, with any decomposed syllables put together.
 pub spec fn composed(text: Str) -> [Char] { unicode.nfc(text).char_list() }
@@ -31,7 +44,11 @@ pub spec fn unfitness(text: Str) -> Refusal? {
 
 // Whether this is a new field for the text, with the cursor at its end.
 pub spec fn Field.is_new(self, text: Str) -> Bool {
-  @mode is :hangul and @before == composed(text) and @unfinished is none and @after.is_empty()
+  @mode is :hangul
+    and @before == composed(text)
+    and @unfinished is none
+    and @after.is_empty()
+    and @open is none
 }
 
 pub fn Field.new(text: Str) -> Field fails Refusal {
@@ -47,10 +64,17 @@ pub fn Field.new(text: Str) -> Field fails Refusal {
   Field { before: chars }
 }
 
-pub fn Field.settled_text(self) -> Text { Text.from_chars(@before + @after) }
+// The settled text before the cursor.
+pub fn Field.settled(self) -> [Char] {
+  if @open is some(open) { open.before } else { @before }
+}
+
+pub fn Field.settled_text(self) -> Text { Text.from_chars(@settled() + @after) }
 
 pub fn Field.unfinished_text(self) -> Text {
-  if @unfinished is some(block) { "{block.char()}" } else { "" }
+  claim @settled() + result.char_list() == @up_to_cursor()
+
+  Text.from_chars(@up_to_cursor()[@settled().size..])
 }
 
 // What the viewer sees up to the cursor.
@@ -84,15 +108,29 @@ pub spec fn Field.key_refusal(self, key: Char) -> Refusal? {
   if size < max_size or joins { none } else { :field_full }
 }
 
-// Whether this is what `was` becomes when the key is typed. A Hangul letter goes to the composer,
-// and any other key settles the syllable.
+// The characters that a key settles. A Hangul letter goes to the composer, and any other key
+// settles the syllable and itself.
+spec fn settled_by(unfinished: Block?, key: Char) -> [Char] {
+  letter = Letter.of(key) else return chars_of(unfinished) + [key]
+  chars_of(composer.add_letter(unfinished, letter).settled)
+}
+
+// The syllable that a key leaves unfinished.
+spec fn left_by(unfinished: Block?, key: Char) -> Block? {
+  composer.add_letter(unfinished, try Letter.of(key)).unfinished
+}
+
+spec fn chars_of(block: Block?) -> [Char] {
+  if block is some(present) { [present.char()] } else { [] }
+}
+
+// Whether this is what `was` becomes when the key is typed.
 pub spec fn Field.has_typed(self, was: Field, key: Char) -> Bool {
-  if @after != was.after or @mode != was.mode { return false }
-  letter = Letter.of(key) else return @before == was.up_to_cursor() + [key] and @unfinished is none
-  outcome = composer.add_letter(was.unfinished, letter)
-  @unfinished == outcome.unfinished
-    and @before
-      == if outcome.settled is some(block) { was.before + [block.char()] } else { was.before }
+  @after == was.after
+    and @mode == was.mode
+    and @open is none
+    and @before == was.before + settled_by(was.unfinished, key)
+    and @unfinished == left_by(was.unfinished, key)
 }
 
 pub fn Field.type_key(edit self, key: Char) fails Refusal {
@@ -110,6 +148,12 @@ pub fn Field.type_key(edit self, key: Char) fails Refusal {
   claim if fails { identical(self, old self) }
 
   if not @mode.has_key(key) { fail Refusal.bad_key }
+  @insert(key)
+}
+
+fn Field.insert(edit self, key: Char) fails Refusal {
+  proved require @mode is :hangul or Letter.of(key) is none
+
   if Letter.of(key) is some(letter) { return @type_letter(letter) }
   if @is_full() { fail Refusal.field_full }
   @settle()
@@ -123,6 +167,7 @@ fn Field.type_letter(edit self, letter: Letter) fails Refusal {
   starts_block = @unfinished is none or outcome.settled is not none
   if starts_block and @is_full() { fail Refusal.field_full }
 
+  @open = none
   if outcome.settled is some(block) {
     proof hangul.char_shows_block(block)
     @before.push(block.char())
@@ -137,9 +182,19 @@ fn Field.type_letter(edit self, letter: Letter) fails Refusal {
 }
 
 // Whether this is what Backspace leaves of `was`. In an unfinished syllable, it removes the last
-// letter and nothing else. Otherwise it removes a whole character, if there is one.
+// letter and nothing else. Otherwise it removes a whole character, if there is one. An open letter
+// is removed whole, except that ㅝ and ㅞ leave their ㅜ.
 pub spec fn Field.has_erased(self, was: Field) -> Bool {
-  if @after != was.after or @mode != was.mode { return false }
+  if @after != was.after or @mode != was.mode or @open is not none { return false }
+  if was.open is some(open) {
+    if open.letter.is_pair() {
+      return @before == open.before + settled_by(open.unfinished, 'ㅜ')
+        and @unfinished == left_by(open.unfinished, 'ㅜ')
+    }
+
+    return @before == open.before and @unfinished == open.unfinished
+  }
+
   if was.unfinished is none {
     return @unfinished is none and @before == was.before[..max(was.before.size - 1, 0)]
   }
@@ -153,6 +208,8 @@ pub fn Field.backspace(edit self) fails Refusal {
   claim if fails { identical(self, old self) }
 
   if @mode is :choose { fail Refusal.wrong_mode }
+  if @open is some(open) and not open.letter.is_pair() { return @remove_open_letter() }
+  @open = none
   if @unfinished is some(block) {
     proof hangul.char_shows_block(block)
     @unfinished = composer.remove_letter(block)
@@ -164,11 +221,134 @@ pub fn Field.backspace(edit self) fails Refusal {
   }
 }
 
-// Makes the unfinished syllable part of the settled text.
+// Closes any open letter, and makes the unfinished syllable part of the settled text.
 pub fn Field.settle(edit self) {
-  claim @before == old @up_to_cursor() and @unfinished is none
+  claim @before == old @up_to_cursor() and @unfinished is none and @open is none
 
+  @open = none
   if @unfinished.take() is some(block) { @before.push(block.char()) }
+}
+
+// ## The number pad
+
+pub fn Mode.alphabet(self) -> Alphabet? {
+  match self {
+    :hangul => :hangul
+    :latin => :latin
+    :cursor | :choose => none
+  }
+}
+
+// The text before the cursor once the letter's keys have been typed, one after the other.
+spec fn OpenLetter.typed_before(self) -> [Char] {
+  once = @before + settled_by(@unfinished, @letter.first)
+  second = @letter.second else return once
+  once + settled_by(left_by(@unfinished, @letter.first), second)
+}
+
+// The syllable that's unfinished by then.
+spec fn OpenLetter.typed_unfinished(self) -> Block? {
+  once = left_by(@unfinished, @letter.first)
+  if @letter.second is some(second) { left_by(once, second) } else { once }
+}
+
+spec fn OpenLetter.is_typed_as(self, before: [Char], unfinished: Block?) -> Bool {
+  before == @typed_before() and unfinished == @typed_unfinished()
+}
+
+// The letter that's open after this press. That's the open one if the press continues it, and
+// otherwise a new one, after it. There's none for a digit that's typed at once.
+spec fn Field.opened_by(self, digit: Char) -> OpenLetter? {
+  if @open is some(open) and open.letter.continued(digit) is some(letter) {
+    return OpenLetter { ..open, letter }
+  }
+
+  letter = try PadLetter.of(try @mode.alphabet(), "{digit}")
+  OpenLetter { letter, before: @before, unfinished: @unfinished }
+}
+
+// Why the field won't take this press, or none if it will.
+pub spec fn Field.press_refusal(self, digit: Char) -> Refusal? {
+  if @mode is :cursor | :choose or digit is not '0'..='9' { return :bad_key }
+  open = @opened_by(digit) else return @key_refusal(digit)
+  size = open.typed_before().size + chars_of(open.typed_unfinished()).size + @after.size
+  if size > max_size { :field_full } else { none }
+}
+
+// Whether this is what `was` becomes when the digit is pressed.
+pub spec fn Field.has_pressed(self, was: Field, digit: Char) -> Bool {
+  open = was.opened_by(digit) else return @has_typed(was, digit)
+  @after == was.after
+    and @mode == was.mode
+    and @open == open
+    and open.is_typed_as(@before, @unfinished)
+}
+
+pub fn Field.press(edit self, digit: Char) fails Refusal {
+  // Settled text is never changed or taken back.
+  claim @settled().size >= (old self).settled().size
+    and @settled()[..(old self).settled().size] == (old self).settled()
+    and @after == old @after
+
+  claim if (old self).press_refusal(digit) is some(reason) {
+    fails reason
+  } else {
+    succeeds and @has_pressed(old self, digit)
+  }
+
+  claim if fails { identical(self, old self) }
+
+  alphabet = @mode.alphabet() else fail Refusal.bad_key
+  if digit is not '0'..='9' { fail Refusal.bad_key }
+
+  var pressed = copy self  // so that a letter which doesn't fit leaves the last one open
+  if @open?.letter.continued(digit) is some(letter) {
+    pressed.remove_open_letter()
+    pressed.open_letter(letter)
+  } else if PadLetter.of(alphabet, "{digit}") is some(letter) {
+    pressed.open_letter(letter)
+  } else {
+    pressed.type_key(digit)
+  }
+
+  self = pressed
+}
+
+fn Field.open_letter(edit self, letter: PadLetter) fails Refusal {
+  proved require @mode.alphabet() == letter.alphabet
+
+  open = OpenLetter { letter, before: @before, unfinished: @unfinished }
+  @insert(letter.first)
+  if letter.second is some(second) { @insert(second) }
+  @open = open
+}
+
+fn Field.remove_open_letter(edit self) {
+  open = @open.take() else return
+  @before = open.before
+  @unfinished = open.unfinished
+}
+
+// Whether this is `was` with no letter open, and the same text.
+pub spec fn Field.has_closed_letter(self, was: Field) -> Bool {
+  @open is none
+    and @mode == was.mode
+    and @before == was.before
+    and @unfinished == was.unfinished
+    and @after == was.after
+}
+
+pub fn Field.close_letter(edit self) fails Refusal {
+  claim if old @mode is :cursor | :choose {
+    fails :wrong_mode
+  } else {
+    succeeds and @has_closed_letter(old self)
+  }
+
+  claim if fails { identical(self, old self) }
+
+  if @mode.alphabet() is none { fail Refusal.wrong_mode }
+  @open = none
 }
 
 // ## Modes and the cursor
@@ -180,7 +360,11 @@ pub spec fn Field.has_switched(self, was: Field, mode: Mode) -> Bool {
   @mode == mode
     and @up_to_cursor() == was.up_to_cursor()
     and @after == was.after
-    and if mode == was.mode { self == was } else { @unfinished is none and @highlight == 0 }
+    and if mode == was.mode {
+      self == was
+    } else {
+      @unfinished is none and @open is none and @highlight == 0
+    }
 }
 
 pub fn Field.set_mode(edit self, mode: Mode) {

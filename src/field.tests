@@ -4,7 +4,7 @@ fn Field.type_all(edit self, keys: Str) {
 
 // The text, with the unfinished syllable in brackets at the cursor.
 fn Field.picture(self) -> Text {
-  "{Text.from_chars(@before)}[{@unfinished_text()}]{Text.from_chars(@after)}"
+  "{Text.from_chars(@settled())}[{@unfinished_text()}]{Text.from_chars(@after)}"
 }
 
 test "a digit, a space or a punctuation mark settles the syllable" {
@@ -116,4 +116,85 @@ test "the text after the cursor counts toward a full field" {
   field.move_cursor(:home)
   field.set_mode(:latin)
   expect field.type_key('b') fails :field_full
+}
+
+// ## The number pad
+
+// A digit is a press, a comma is `next`, and < is Backspace.
+fn Field.press_all(edit self, keys: Str) {
+  for key in keys.chars {
+    match key {
+      ',' => @close_letter()
+      '<' => @backspace()
+      else => @press(key)
+    }
+  }
+}
+
+fn pressed(mode: Mode, keys: Str) -> Text {
+  var field = Field.new("")
+  field.set_mode(mode)
+  field.press_all(keys)
+  field.picture()
+}
+
+test pressed {
+  :hangul, ","         => "[]"
+  :hangul, "4324,412"  => "국[가]"
+  :hangul, "4324412"   => "[구카]"
+  :hangul, "01258"     => "[안ㅅ]"
+  :hangul, "012588"    => "[않]"
+  :hangul, "0125888"   => "[안ㅆ]"
+  :hangul, "0125888<"  => "[안]"
+  :hangul, "012512"    => "[아나]"
+  :hangul, "012512,"   => "아[나]"
+  :hangul, "012512<"   => "[안]"
+  :hangul, "012512,<"  => "아[ㄴ]"
+  :hangul, "2312"      => "[ㅘ]"
+  :hangul, "423121"    => "[괘]"
+  :hangul, "4321"      => "[귀]"
+  :hangul, "432211"    => "[궤]"
+  :hangul, "43221<"    => "[구]"
+  :hangul, "432211<2"  => "[구ㆍ]"
+  :hangul, "41253221"  => "[가눠]"
+  :hangul, "41253221<" => "가[누]"
+  :hangul, "422"       => "[ㄱㆍㆍ]"
+  :hangul, "422<"      => "[ㄱ]"
+  :hangul, "4222"      => "ㄱㆍㆍ[ㆍ]"
+  :hangul, "422,<"     => "ㄱㆍ[]"
+  :hangul, "425<"      => "ㄱㆍ[]"
+  :latin, "2227777"    => "c[s]"
+  :latin, "22277771"   => "cs1[]"
+  :latin, "22,20"      => "ba0[]"
+  :latin, "2333<"      => "a[]"
+}
+
+test "a press that would show too much is refused, and the letter stays open" {
+  start = "가".repeat(499)
+  var field = Field.new(start)
+  field.press_all("41266")
+  expect field.press(each('6', '1', '2', '4')) fails :field_full
+  expect field.type_key(each('ㅏ', ' ')) fails :field_full
+  expect field.picture() == "{start}[같]"
+
+  field.backspace()
+  expect field.picture() == "{start}[가]"
+}
+
+test "each dot counts toward a full field" {
+  start = "가".repeat(498)
+  var field = Field.new(start)
+  field.press_all("42")
+  expect field.press('2') fails :field_full
+  field.press_all("1")
+  expect field.picture() == "{start}[거]"
+}
+
+test "a digit that's typed at once doesn't close the letter if it doesn't fit" {
+  var field = Field.new("a".repeat(499))
+  field.set_mode(:latin)
+  field.press('2')
+  expect field.press(each('0', '1')) fails :field_full
+  field.press('2')
+  expect field.unfinished_text() == "b"
 }

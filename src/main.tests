@@ -50,6 +50,32 @@ test "letters become syllables, and closing the field settles the last" with sce
   })
 }
 
+test "the number pad types, and only a request that's carried out closes its letter"
+    with scenarios {
+  with_server(() => {
+    for line in ["press 4", "press *", "next"] { expect ask("tv", [line]).error == "not_open" }
+    expect ask("tv", ["open 1", "press 4", "press 2"]).unfinished == "ㄱㆍ"
+    for line in ["press *", "press ４", "press  ", "type a"] {
+      expect ask("tv", [line]).error == "bad_key"
+    }
+
+    for line in ["left", "down", "select"] { expect ask("tv", [line]).error == "wrong_mode" }
+    expect ask("tv", ["open a\tb"]).error == "bad_text"
+
+    open = ask("tv", ["mode hangul", "press 1", "press 5", "press 1"])
+    expect open.settled == "1" and open.unfinished == "거니" and open.cursor == 1
+
+    closed = ask("tv", ["next"])
+    expect closed.settled == "1거" and closed.unfinished == "니" and closed.cursor == 2
+    for mode in ["cursor", "choose"] {
+      expect ask("tv", ["mode {mode}", "press 4"]).error == "bad_key"
+      expect ask("tv", ["next"]).error == "wrong_mode"
+    }
+
+    expect ask("tv", ["mode hangul", "press 2", "close"]).settled == "1거니ㆍ"
+  })
+}
+
 test "a reply says which mode the field is in, and where its cursor is" with scenarios {
   with_server(() => {
     latin = ask("tv", ["open", "type ㅅ", "type ㅛ", "mode latin", "type T", "type V"])
@@ -160,6 +186,9 @@ test "a line that isn't a command gets the field once more, and a close" with sc
   line = each(
     concat(["hello"]),
     concat(["type ㄱㅏ"]),
+    concat(["press"]),
+    concat(["press 12"]),
+    concat(["next 1"]),
     concat(["mode greek"]),
     concat(["close now"]),
     [],

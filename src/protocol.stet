@@ -7,6 +7,8 @@ pub type Request =
   | open(Text)
   | close
   | type_key(Char)
+  | press(Char)
+  | next
   | backspace
   | set_mode(Mode)
   | move_cursor(Move)
@@ -19,6 +21,8 @@ spec fn is_line_for(line: [u8], request: Request) -> Bool {
     :open(text) => line == "open ".bytes + text.bytes or (line == "open" and text.is_empty())
     :close => line == "close"
     :type_key(key) => line == "type ".bytes + "{key}".bytes or (line == "space" and key == ' ')
+    :press(digit) => line == "press ".bytes + "{digit}".bytes
+    :next => line == "next"
     :backspace => line == "backspace"
     :set_mode(mode) => line == "mode ".bytes + mode.name.bytes
     :move_cursor(move) => line == move.name
@@ -43,6 +47,11 @@ pub fn parse_request(line: [u8]) -> Request? {
       :type_key(char)
     }
     ("space", none) => :type_key(' ')
+    ("press", some(key)) => {
+      [char] = key.char_list() else return none
+      :press(char)
+    }
+    ("next", none) => :next
     ("backspace", none) => :backspace
     ("mode", some(name)) => :set_mode(try Mode.from_name(name))
     ("up", none) => :move_highlight(:up)

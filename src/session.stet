@@ -66,6 +66,8 @@ fn Session.carry_out(edit self, request: Request, catalog: Catalog) -> Reply fai
       return Reply { ..show(closed, catalog), mode: "closed" }
     }
     :type_key(key) => @open_field().type_key(key)
+    :press(digit) => @open_field().press(digit)
+    :next => @open_field().close_letter()
     :backspace => @open_field().backspace()
     :set_mode(mode) => @open_field().set_mode(mode)
     :move_cursor(move) => @open_field().move_cursor(move)
@@ -112,6 +114,8 @@ spec fn refusal_for(request: Request, open_field: Field?, catalog: Catalog) -> R
   match request {
     :open(_) | :close | :set_mode(_) => none
     :type_key(key) => field.key_refusal(key)
+    :press(digit) => field.press_refusal(digit)
+    :next => if field.mode is :cursor | :choose { :wrong_mode } else { none }
     :backspace => if field.mode is :choose { :wrong_mode } else { none }
     :move_cursor(_) => if field.mode is :cursor { none } else { :wrong_mode }
     :move_highlight(_) => if field.mode is :choose { none } else { :wrong_mode }
@@ -137,6 +141,8 @@ spec fn is_carried_out(
   match request {
     :open(_) | :close => false
     :type_key(key) => now.has_typed(was, key)
+    :press(digit) => now.has_pressed(was, digit)
+    :next => now.has_closed_letter(was)
     :backspace => now.has_erased(was)
     :set_mode(mode) => now.has_switched(was, mode)
     :move_cursor(move) => now.has_moved(was, move)
@@ -157,9 +163,9 @@ spec fn Session.is_shown_by(self, reply: Reply, catalog: Catalog) -> Bool {
 // Whether the reply has the field's mode, text and cursor, and the right page of its matches.
 spec fn shows(reply: Reply, field: Field, catalog: Catalog) -> Bool {
   reply.mode == field.mode.name
-    and reply.settled.char_list() == field.before + field.after
-    and reply.cursor == field.before.size
-    and field.before + reply.unfinished.char_list() == field.up_to_cursor()
+    and reply.settled.char_list() == field.settled() + field.after
+    and reply.cursor == field.settled().size
+    and field.settled() + reply.unfinished.char_list() == field.up_to_cursor()
     and has_page(reply, catalog.matches(field), catalog)
     and if field.mode is :choose and reply.total > 0 {
       reply.skipped is some(skipped)
@@ -206,7 +212,7 @@ fn show(field: Field, catalog: Catalog) -> Reply {
     mode: field.mode.name,
     settled: field.settled_text(),
     unfinished: field.unfinished_text(),
-    cursor: field.before.size,
+    cursor: field.settled().size,
     matches: page.map(position => catalog.titles[position].text),
     total: matches.size,
     skipped: if is_choosing { skipped } else { none },
