@@ -1,6 +1,6 @@
 // The titles that can be suggested, and the order that they're suggested in.
 import unicode
-import ./field { Field, composed, unfitness }
+import ./field { Field, OpenLetter, composed, unfitness }
 import ./hangul { spelled }
 import ./matching { Stroke, is_match_anywhere, is_match_at, is_typed_from, simplified }
 import ./refusal { Refusal }
@@ -80,10 +80,10 @@ pub fn Catalog.parse(text: Str) -> Catalog fails UnfitTitle {
 
 // Either the whole text is right, wherever the cursor is in it, or a gap is being filled between
 // two pieces that are.
-spec fn is_being_typed(title: Title, field: Field) -> Bool {
+spec fn is_being_typed(title: Title, before: [Char], after: [Char]) -> Bool {
   chars = composed(title.text)
-  is_typed_from(field.up_to_cursor() + field.after, chars)
-    or (is_typed_from(field.up_to_cursor(), chars) and is_typed_from(field.after, chars))
+  is_typed_from(before + after, chars)
+    or (is_typed_from(before, chars) and is_typed_from(after, chars))
 }
 
 type Placing = from_start | from_inside | absent
@@ -105,8 +105,9 @@ spec fn placed(titles: [Title], count: Int, typed: [Char], rest: [Char], wanted:
     .filter(at => titles.get(at) is some(title) and placing(title, typed, rest) == wanted)
 }
 
-// The position of every title that matches the field, with those that match from their start first.
-pub spec fn Catalog.matches(self, field: Field) -> [Int] {
+// The position of every title that matches the text that's shown, with those that match from their
+// start first.
+pub spec fn Catalog.text_matches(self, field: Field) -> [Int] {
   claim every position in result { 0 <= position < @titles.size }
 
   typed = simplified(spelled(field.up_to_cursor()))
@@ -115,43 +116,124 @@ pub spec fn Catalog.matches(self, field: Field) -> [Int] {
     + placed(@titles, @titles.size, typed, rest, :from_inside)
 }
 
+// The best that a title is placed by the stem and any one of the endings.
+spec fn best_placing(title: Title, stem: [Char], endings: [List<Char>], rest: [Char]) -> Placing {
+  if any ending in endings { placing(title, stem + ending, rest) is :from_start } {
+    return :from_start
+  }
+
+  if any ending in endings { placing(title, stem + ending, rest) is :from_inside } {
+    return :from_inside
+  }
+
+  :absent
+}
+
+// How a title is placed by the letters that the open one can still become, unless it already
+// matches the letter that's shown.
+spec fn later_placing(title: Title, field: Field) -> Placing {
+  open = field.searched_letter() else return :absent
+  rest = simplified(spelled(field.after))
+  is_listed = not open.letter.is_dots()
+    and placing(title, simplified(spelled(field.up_to_cursor())), rest) is not :absent
+  if is_listed { return :absent }
+  best_placing(title, simplified(spelled(open.stem())), later_keys(open), rest)
+}
+
+spec fn placed_later(titles: [Title], count: Int, field: Field, wanted: Placing) -> [Int] {
+  range_list(0, count)
+    .filter(at => titles.get(at) is some(title) and later_placing(title, field) == wanted)
+}
+
+// The position of every title that matches the field. With a letter open, first come those that
+// match it as it's shown, unless it's dots, and then those that match what it can still become.
+pub spec fn Catalog.matches(self, field: Field) -> [Int] {
+  claim every position in result { 0 <= position < @titles.size }
+
+  open = field.searched_letter() else return @text_matches(field)
+  later = placed_later(@titles, @titles.size, field, :from_start)
+    + placed_later(@titles, @titles.size, field, :from_inside)
+  if open.letter.is_dots() { later } else { @text_matches(field) + later }
+}
+
 pub fn Catalog.search(self, field: Field) -> List<Size> {
   claim result == @matches(field)
+
+  spec has_dots = field.searched_letter() is some(open) and open.letter.is_dots()
 
   // A title that's being typed correctly is among the matches: in full or by initials, from any of
   // its characters, and wherever the cursor is.
   claim every position, title in @titles {
-    if is_being_typed(title, field) { result.has(position) }
-  }
-
-  typed = matching.search_keys(field.up_to_cursor())
-  rest = matching.search_keys(field.after)
-  whole = typed + rest
-  var from_start = List<Size>(), from_inside = List<Size>()
-  for position, title in @titles {
-    invariant from_start == placed(@titles, position, typed, rest, :from_start)
-    invariant from_inside == placed(@titles, position, typed, rest, :from_inside)
-
-    has_rest = matching.matches_anywhere(title.strokes, rest)
-      or matching.matches_anywhere(title.strokes, whole)
-    if not has_rest { continue }
-    if matching.matches_at(title.strokes, 0, typed) {
-      from_start.push(position)
-    } else if matching.matches_anywhere(title.strokes, typed) {
-      from_inside.push(position)
+    if not has_dots and is_being_typed(title, field.up_to_cursor(), field.after) {
+      result.has(position)
     }
   }
 
-  prove every position, title in @titles {
-    if is_being_typed(title, field) { from_start.has(position) or from_inside.has(position) }
-  } by {
-    matching.typed_text_matches(field.up_to_cursor(), composed(title.text))
-    matching.typed_text_matches(field.after, composed(title.text))
-    matching.typed_text_matches(field.up_to_cursor() + field.after, composed(title.text))
-    matching.keys_join(field.up_to_cursor(), field.after)
-    matching.beginning_is_typed(field.up_to_cursor(), field.after, composed(title.text))
-    prove placing(title, typed, rest) != :absent
+  shows_letter = not (field.searched_letter()?.letter.is_dots() else false)
+  rest = matching.search_keys(field.after)
+  query = Query.new(matching.search_keys(field.up_to_cursor()), rest)
+  later = field.searched_letter().map(open => LaterLetters.new(open, rest))
+  var shown = Group {}, others = Group {}
+  for position, title in @titles {
+    as_shown = if shows_letter { query.place(title) } else { :absent }
+    if as_shown is not :absent {
+      shown.add(position, as_shown)
+    } else if later is some(letters) {
+      others.add(position, letters.place(title))
+    }
   }
 
-  from_start + from_inside
+  shown.from_start + shown.from_inside + others.from_start + others.from_inside
+}
+
+type Group { from_start: List<Size> = [], from_inside: List<Size> = [] }
+
+fn Group.add(edit self, position: Size, place: Placing) {
+  match place {
+    :from_start => @from_start.push(position)
+    :from_inside => @from_inside.push(position)
+    :absent => {}
+  }
+}
+
+// The keys on each side of the cursor.
+type Query { typed: List<Char>, rest: List<Char>, whole: List<Char> }
+  claim @whole == @typed + @rest
+
+fn Query.new(typed: [Char], rest: [Char]) -> Query { Query { typed, rest, whole: typed + rest } }
+
+fn Query.place(self, title: Title) -> Placing {
+  claim result == placing(title, @typed, @rest)
+
+  has_rest = matching.matches_anywhere(title.strokes, @rest)
+    or matching.matches_anywhere(title.strokes, @whole)
+  if not has_rest { return :absent }
+  if matching.matches_at(title.strokes, 0, @typed) { return :from_start }
+  if matching.matches_anywhere(title.strokes, @typed) { :from_inside } else { :absent }
+}
+
+// ## The letters that an open one can still become
+
+fn later_keys(open: OpenLetter) -> List<List<Char>> {
+  open.letter.later().map(letter => matching.search_keys(letter.keys()))
+}
+
+type LaterLetters { queries: List<Query> }
+
+fn LaterLetters.new(open: OpenLetter, rest: [Char]) -> LaterLetters {
+  stem = matching.search_keys(open.stem())
+  LaterLetters { queries: later_keys(open).map(ending => Query.new(stem + ending, rest)) }
+}
+
+fn LaterLetters.place(self, title: Title) -> Placing {
+  var best = Placing.absent
+  for query in @queries {
+    match query.place(title) {
+      :from_start => return :from_start
+      :from_inside => best = :from_inside
+      :absent => {}
+    }
+  }
+
+  best
 }

@@ -23,10 +23,12 @@ pub type Field {
   pub readonly after: List<Char> = [],     // the settled text after the cursor
   pub readonly highlight: Size = 0,        // which of the matches is highlighted, while choosing
   pub readonly open: OpenLetter? = none,
+  pub readonly kept: OpenLetter? = none,  // while choosing, the letter that was open until then
 }
   claim @before.size + (if @unfinished is none { 0 } else { 1 }) + @after.size <= max_size
   claim @unfinished is none or @mode is :hangul
   claim @highlight == 0 or @mode is :choose
+  claim @kept is none or @mode is :choose
   claim if @open is some(open) {
     @mode.alphabet() == open.letter.alphabet
       and (open.unfinished is none or @mode is :hangul)
@@ -81,6 +83,9 @@ pub fn Field.unfinished_text(self) -> Text {
 pub fn Field.up_to_cursor(self) -> List<Char> {
   if @unfinished is some(block) { @before + [block.char()] } else { @before }
 }
+
+// The letter whose possibilities are among the matches.
+pub fn Field.searched_letter(self) -> OpenLetter? { @open else @kept }
 
 fn Field.is_full(self) -> Bool { @up_to_cursor().size + @after.size >= max_size }
 
@@ -239,6 +244,11 @@ pub fn Mode.alphabet(self) -> Alphabet? {
   }
 }
 
+// What the viewer saw up to the cursor before the letter's first press.
+pub fn OpenLetter.stem(self) -> List<Char> {
+  if @unfinished is some(block) { @before + [block.char()] } else { @before }
+}
+
 // The text before the cursor once the letter's keys have been typed, one after the other.
 spec fn OpenLetter.typed_before(self) -> [Char] {
   once = @before + settled_by(@unfinished, @letter.first)
@@ -363,7 +373,10 @@ pub spec fn Field.has_switched(self, was: Field, mode: Mode) -> Bool {
     and if mode == was.mode {
       self == was
     } else {
-      @unfinished is none and @open is none and @highlight == 0
+      @unfinished is none
+        and @open is none
+        and @highlight == 0
+        and @kept == if mode is :choose { was.open } else { none }
     }
 }
 
@@ -371,8 +384,10 @@ pub fn Field.set_mode(edit self, mode: Mode) {
   claim @has_switched(old self, mode)
 
   if mode == @mode { return }
+  kept = if mode is :choose { copy @open } else { none }
   @settle()
   @mode = mode
+  @kept = kept
   @highlight = 0
 }
 
@@ -422,6 +437,7 @@ pub spec fn Field.has_stepped(self, was: Field, direction: Direction, match_coun
     and @before == was.before
     and @unfinished == was.unfinished
     and @after == was.after
+    and @kept == was.kept
     and @highlight == if is_stopped { was.highlight } else { wanted }
 }
 

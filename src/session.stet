@@ -183,7 +183,7 @@ spec fn shows_closed(reply: Reply, field: Field, catalog: Catalog) -> Bool {
     and reply.settled.char_list() == field.up_to_cursor() + field.after
     and reply.cursor == field.up_to_cursor().size
     and reply.unfinished.is_empty()
-    and has_page(reply, catalog.matches(field), catalog)
+    and has_page(reply, catalog.text_matches(field), catalog)
     and reply.skipped is none
     and reply.highlight is none
 }

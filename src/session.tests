@@ -137,6 +137,134 @@ test "a title stays on the page at every key, and never moves down it" (pieces: 
   expect session.ask(catalog, ["select"]).chosen == title
 }
 
+// ## The number pad
+
+fn sample() -> Catalog {
+  Catalog.parse("가족 개그 거미 고래 국가 코난 꽃길 한글 권투 CSI BTS".replace(" ", "\n"))
+}
+
+fn Session.press(edit self, catalog: Catalog, digits: Str) -> Reply {
+  var reply = Reply {}
+  for digit in digits.chars { reply = @answer(:press(digit), catalog) }
+  reply
+}
+
+// The text, with what's unfinished in brackets, and then the matches.
+fn Reply.picture(self) -> Text {
+  expect @total == @matches.size and @cursor == @settled.char_count()
+  "{@settled}[{@unfinished}] {@matches.join(" ")}".trim()
+}
+
+fn opened(catalog: Catalog, line: Str = "open") -> Session {
+  var session = Session.new()
+  _ = session.ask(catalog, [line])
+  session
+}
+
+test "a consonant finds the later letters of its key, until it's closed" {
+  catalog = sample()
+  var session = opened(catalog)
+  first = session.press(catalog, "4")
+  expect first.picture() == "[ㄱ] 개그 거미 고래 가족 국가 권투 꽃길 한글 코난"
+  expect session.press(catalog, "4").picture() == "[ㅋ] 코난 꽃길"
+  expect session.press(catalog, "4").picture() == "[ㄲ] 꽃길"
+  expect session.press(catalog, "4") == first
+  expect session.ask(catalog, ["next"]).picture() == "[ㄱ] 개그 거미 고래 가족 국가 권투 꽃길 한글"
+}
+
+test "a vowel finds those that its presses begin" {
+  catalog = sample()
+  var session = opened(catalog)
+  expect session.press(catalog, "43").picture() == "[그] 개그 한글 국가 권투"
+  expect session.press(catalog, "2").picture() == "[구] 국가 권투"
+  expect session.press(catalog, "2").picture() == "[규] 권투"
+  expect session.press(catalog, "1").picture() == "[궈] 권투"
+  expect session.ask(catalog, ["backspace"]).picture() == "[구] 국가 권투"
+}
+
+test "`next` separates two letters of one key" {
+  catalog = sample()
+  var session = opened(catalog)
+  _ = session.press(catalog, "4324")
+  _ = session.ask(catalog, ["next"])
+  expect session.press(catalog, "412").picture() == "국[가] 국가"
+
+  session = opened(catalog)
+  expect session.press(catalog, "4324412").picture() == "[구카]"
+}
+
+test "an open letter settles nothing" {
+  catalog = sample()
+  var session = opened(catalog)
+  expect session.press(catalog, "0125").picture() == "[안]"
+  for shown in ["안ㅅ", "않", "안ㅆ"] {
+    expect session.press(catalog, "8").picture() == "[{shown}]"
+  }
+
+  expect session.ask(catalog, ["backspace"]).picture() == "[안]"
+  expect session.press(catalog, "12").picture() == "[아나]"
+  expect session.ask(catalog, ["next"]).picture() == "아[나]"
+}
+
+test "choosing keeps the list that an open letter had, until that mode is left" {
+  catalog = sample()
+  var session = opened(catalog)
+  expect session.press(catalog, "42").picture() == "[ㄱㆍ] 거미 고래"
+  for line in ["mode choose", "mode choose", "press 4"] {
+    expect session.ask(catalog, [line]).picture() == "ㄱㆍ[] 거미 고래"
+  }
+
+  var choosing = copy session
+  expect choosing.ask(catalog, ["down", "select"]).chosen == "고래"
+
+  left = session.ask(catalog, each(["mode hangul"], ["mode cursor", "mode choose"], ["close"]))
+  expect left.picture() == "ㄱㆍ[] 개그 거미 고래 가족 국가 권투 꽃길 한글"
+}
+
+test "Latin letters go round, and 0 and 1 are typed at once" {
+  catalog = sample()
+  var session = opened(catalog)
+  _ = session.ask(catalog, ["mode latin"])
+  expect session.press(catalog, "2").picture() == "[a] CSI BTS"
+  expect session.press(catalog, "2").picture() == "[b] BTS CSI"
+  expect session.press(catalog, "2").picture() == "[c] CSI"
+  expect session.press(catalog, "7777").picture() == "c[s] CSI"
+  expect session.press(catalog, "1").picture() == "cs1[]"
+}
+
+test "`type` closes the letter, unless it's refused" {
+  catalog = sample()
+  var session = opened(catalog)
+  first = session.press(catalog, "4")
+  for line in ["press *", "type a"] {
+    expect session.ask(catalog, [line]) == Reply { ..first, error: "bad_key" }
+  }
+
+  expect session.ask(catalog, ["mode hangul"]) == first
+  expect session.press(catalog, "4").unfinished == "ㅋ"
+  expect session.ask(catalog, ["type ㅗ"]).picture() == "[코] 코난"
+  expect session.ask(catalog, ["mode cursor", "press 4"]).error == "bad_key"
+  expect session.ask(catalog, ["next"]).error == "wrong_mode"
+}
+
+test "a full field refuses the press that would add a character" {
+  catalog = sample()
+  var session = opened(catalog, "open {"가".repeat(499)}")
+  expect session.press(catalog, "4126").unfinished == "갇"
+  expect session.press(catalog, "6").unfinished == "같"
+
+  refused = session.press(catalog, "6")
+  expect refused.error == "field_full" and refused.unfinished == "같"
+  expect session.ask(catalog, ["backspace"]).unfinished == "가"
+}
+
+test "among the later letters, any match from the start comes first, and then shorter titles" {
+  catalog = Catalog.parse("아코\n아까\n코코아\n까치\n아코까\n까아아코\n코아아가")
+  var session = opened(catalog)
+  expect session.press(catalog, "4").picture()
+    == "[ㄱ] 코아아가 까치 코코아 까아아코 아코 아까 아코까"
+}
+
 // ## A plain version of the field
 
 const initials = "ㄱㄲㄴㄷㄸㄹㅁㅂㅃㅅㅆㅇㅈㅉㅊㅋㅌㅍㅎ"
