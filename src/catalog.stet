@@ -222,7 +222,7 @@ type LaterLetters { queries: List<Query> }
 
 fn LaterLetters.new(open: OpenLetter, rest: [Char]) -> LaterLetters {
   stem = matching.search_keys(open.stem())
-  LaterLetters { queries: later_keys(open).map(ending => Query.new(stem + ending, rest)) }
+  LaterLetters { queries: later_keys(open).map(ending => Query.new(copy stem + ending, rest)) }
 }
 
 fn LaterLetters.place(self, title: Title) -> Placing {

@@ -1,5 +1,6 @@
 import random
 import ./hangul
+import ./matching
 
 fn Session.ask(edit self, catalog: Catalog, lines: [Str]) -> Reply {
   var reply = Reply {}
@@ -292,6 +293,8 @@ type PlainField {
   text: List<Char> = [],
   cursor: Int = 0,
   letters: List<Char> = [],
+  presses: Text = "",           // those of the open letter, which isn't in `text` or `letters` yet
+  kept: List<List<Text>> = [],  // while choosing, what was searched for until then
 }
 
 fn PlainField.insert(edit self, char: Char) {
@@ -315,27 +318,153 @@ fn PlainField.type_letter(edit self, letter: Char) {
   @settle(@letters.size - if starts_syllable { 2 } else { 1 })
 }
 
+// From the ticket. Each entry is some presses and what they show.
+const plain_pads: Map<Text, Text> = Map.of_pairs([
+  (
+    "hangul",
+    "4:ㄱ 44:ㅋ 444:ㄲ 5:ㄴ 55:ㄹ 6:ㄷ 66:ㅌ 666:ㄸ 7:ㅂ 77:ㅍ 777:ㅃ 8:ㅅ 88:ㅎ 888:ㅆ 9:ㅈ 99:ㅊ 999:ㅉ "
+      + "0:ㅇ 00:ㅁ 1:ㅣ 12:ㅏ 121:ㅐ 122:ㅑ 1221:ㅒ 21:ㅓ 211:ㅔ 221:ㅕ 2211:ㅖ 23:ㅗ 223:ㅛ 3:ㅡ 32:ㅜ "
+      + "322:ㅠ 3221:ㅜㅓ 32211:ㅜㅔ 2:ㆍ 22:ㆍㆍ",
+  ),
+  (
+    "latin",
+    "2:a 22:b 222:c 2222:2 3:d 33:e 333:f 3333:3 4:g 44:h 444:i 4444:4 5:j 55:k 555:l 5555:5 "
+      + "6:m 66:n 666:o 6666:6 7:p 77:q 777:r 7777:s 77777:7 8:t 88:u 888:v 8888:8 "
+      + "9:w 99:x 999:y 9999:z 99999:9",
+  ),
+])
+
+fn plain_pad(mode: Str) -> Map<Text, Text> {
+  var pad = Map<Text, Text>()
+  for entry in (plain_pads.get(mode) else "").words() {
+    (presses, shown) = entry.cut(':')
+    pad[presses] = shown else panic("no letter")
+  }
+
+  pad
+}
+
+fn PlainField.open_keys(self) -> Text { plain_pad(@mode).get(@presses) else "" }
+
+fn PlainField.type_keys(edit self, keys: Str) {
+  for key in keys.chars {
+    if plain_block([key]) is not none {
+      @type_letter(key)
+    } else {
+      @settle(@letters.size)
+      @insert(key)
+    }
+  }
+}
+
+fn PlainField.close(edit self) {
+  @type_keys(@open_keys())
+  @presses = ""
+}
+
+// What's shown up to the cursor, with these keys in place of the open letter.
+fn PlainField.shown_with(self, keys: Str) -> Text {
+  var typed = copy self
+  typed.type_keys(keys)
+  typed.settle(typed.letters.size)
+  Text.from_chars(typed.text[..typed.cursor])
+}
+
+fn PlainField.press(edit self, digit: Str) {
+  goes_round = @mode == "latin" or not "123".contains(digit)
+  if plain_pad(@mode).has(@presses + digit) {
+    @presses += digit
+  } else if goes_round and @presses.starts_with(digit) {
+    @presses = digit
+  } else {
+    @close()
+    if plain_pad(@mode).has(digit) { @presses = digit } else { @type_keys(digit) }
+  }
+}
+
+fn PlainField.backspace(edit self) {
+  if not @presses.is_empty() {
+    if @presses.starts_with("3221") { @type_keys("ㅜ") }
+    @presses = ""
+  } else if @letters.pop() is none and @cursor > 0 {
+    @cursor -= 1
+    _ = @text.remove(@cursor)
+  }
+}
+
 fn PlainField.run(edit self, line: Str) {
   match (@mode[..], line.words().list()) {
     (_, ["mode", mode]) => if mode != @mode {
+      @kept = if mode == "choose" { @searches() } else { [] }
+      @close()
       @settle(@letters.size)
       @mode = mode
     }
-    ("hangul" | "latin", ["type", "1"]) | ("latin", ["type", "a"]) => {
-      @settle(@letters.size)
-      @insert(line.char_list()[5])
+    ("hangul" | "latin", ["type", key]) if key == "1" or (key == "a") == (@mode == "latin") => {
+      @close()
+      @type_keys(key)
     }
-    ("hangul", ["type", key]) if key != "a" => @type_letter(key.char_list()[0])
-    ("hangul" | "latin" | "cursor", ["backspace"]) => if @letters.pop() is none and @cursor > 0 {
-      @cursor -= 1
-      _ = @text.remove(@cursor)
-    }
+    ("hangul" | "latin", ["press", digit]) => @press(digit)
+    ("hangul" | "latin", ["next"]) => @close()
+    ("hangul" | "latin" | "cursor", ["backspace"]) => @backspace()
     ("cursor", ["left"]) => @cursor = max(@cursor - 1, 0)
     ("cursor", ["right"]) => @cursor = min(@cursor + 1, @text.size)
     ("cursor", ["home"]) => @cursor = 0
     ("cursor", ["end"]) => @cursor = @text.size
     else => {}
   }
+}
+
+// The texts before the cursor that each group of matches is found by.
+fn PlainField.searches(self) -> List<List<Text>> {
+  if not @kept.is_empty() { return @kept }
+  var shown = List<Text>(), later = List<Text>()
+  if not @open_keys().contains("ㆍ") { shown.push(@shown_with(@open_keys())) }
+  for presses, keys in plain_pad(@mode) {
+    is_later = not @presses.is_empty() and presses.starts_with(@presses) and presses != @presses
+    if is_later and not keys.contains("ㆍ") { later.push(@shown_with(keys)) }
+  }
+
+  [shown, later]
+}
+
+// This takes the matching of one text and one title as given. matching.tests has a version of that.
+fn PlainField.matches(self, catalog: Catalog) -> List<Text> {
+  rest = matching.search_keys(@text[@cursor..])
+  var found = List<Text>()
+  for texts in @searches() {
+    var from_start = List<Text>(), from_inside = List<Text>()
+    for text in texts {
+      keys = matching.search_keys(text.char_list())
+      for title in catalog.titles {
+        strokes = matching.strokes_of(title.text.char_list())
+        if not [rest, keys + rest].any(each => matching.matches_anywhere(strokes, each)) {
+          continue
+        }
+
+        if matching.matches_at(strokes, 0, keys) { from_start.push(title.text) }
+        if matching.matches_anywhere(strokes, keys) { from_inside.push(title.text) }
+      }
+    }
+
+    for part in [from_start, from_inside] {
+      for title in catalog.titles {
+        if part.has(title.text) { found.push_unique(title.text) }
+      }
+    }
+  }
+
+  found
+}
+
+fn PlainField.expect_reply(self, reply: Reply, catalog: Catalog) {
+  expect reply.settled == Text.from_chars(@text)
+  expect Text.from_chars(@text[..@cursor]) + reply.unfinished == @shown_with(@open_keys())
+  expect reply.mode == @mode and reply.cursor == @cursor
+
+  matches = @matches(catalog)
+  expect reply.total == matches.size
+  expect reply.matches == matches[(reply.skipped else 0)..].first_items(10)
 }
 
 const plain_commands: List<Text> = "ㄱㄹㅅㅂㅎㄸㅏㅗㅣㅡ1a".char_list().map(key => "type {key}") + [
@@ -354,5 +483,72 @@ test "a long session agrees with the plain version after every request" (seed: u
     expect reply.settled == Text.from_chars(plain.text)
     expect reply.unfinished.char_list().first() == plain_block(plain.letters)
     expect reply.mode == plain.mode and reply.cursor == plain.cursor
+  }
+}
+
+const pad_commands: List<Text> = "01112222334444556789".char_list().map(key => "press {key}") + [
+  "next", "next", "backspace", "backspace", "backspace", "type ㄱ", "type ㅏ", "type a", "left",
+  "down", "mode hangul", "mode hangul", "mode latin", "mode cursor", "mode choose",
+]
+
+// The fields are short, so that they have matches. The titles have lone vowels too.
+test "sessions on the number pad agree with the plain version after every request" (seed: u64) {
+  set_time_limit(120s)
+  var rng = random.new(seed)
+  pieces = "가거고구규궈궤기그각간까코나너누안ㄱㅋㅏㅓㅠㅣㆍabcgi2".char_list()
+  titles = List.filled_by(60, i => {
+    Text.from_chars(List.filled_by(1 + i % 5, _ => rng.choice(pieces) else panic("no pieces")))
+  })
+
+  catalog = Catalog.parse(titles.join("\n"))
+  for _ in 0..12 {
+    text = rng.choice(["", "", "ㄱ", "가", "ㅏ", "ㄴ가"]) else panic("no texts")
+    var session = opened(catalog, "open {text}")
+    var plain = PlainField { text: text.char_list(), cursor: text.char_count() }
+    var lines: List<Text> = if rng.below(2) == 0 {
+      ["mode cursor", "home", "mode hangul"]
+    } else {
+      []
+    }
+
+    for _ in 0..10 {
+      lines.push(rng.choice(pad_commands) else panic("no commands"))
+    }
+
+    for line in lines {
+      reply = session.ask(catalog, [line])
+      plain.run(line)
+      plain.expect_reply(reply, catalog)
+    }
+  }
+}
+
+// An initial is closed by its vowel's first press, and any other letter by `next`.
+test "a title that's pressed correctly matches at every press, and gives what typing it does" (
+  pieces: Pieces,
+) {
+  title = title_of(pieces)
+  catalog = Catalog.parse(title)
+  pad = plain_pad("hangul")
+  var pressing = opened(catalog), typing = opened(catalog)
+  for piece in pieces {
+    keys = hangul.spelling(piece.char())
+    var letters =
+      keys.first_items(if piece.is_shortened { 1 } else { keys.size }).map(key => "{key}")
+    if piece.has_space and letters.size > 2 and pad.values().has(letters[1] + letters[2]) {
+      letters[1] += letters.remove(2)  // ㅝ and ㅞ can be pressed as one letter or as two.
+    }
+
+    for i, letter in letters {
+      presses = pad.keys().first_where(each => pad[each] == letter) else panic("not on the pad")
+      if piece.has_slip and i == 0 {
+        _ = pressing.ask(catalog, ["press 8", "press 8", "backspace"])
+      }
+
+      for digit in presses.chars { expect pressing.press(catalog, "{digit}").matches == [title] }
+      var typed = Reply {}
+      for key in letter.chars { typed = typing.answer(:type_key(key), catalog) }
+      if i > 0 or letters.size == 1 { expect pressing.ask(catalog, ["next"]) == typed }
+    }
   }
 }
