@@ -2,7 +2,9 @@
 import unicode
 import ./field { Field, OpenLetter, composed, unfitness }
 import ./hangul { spelled }
-import ./matching { Stroke, is_match_anywhere, is_match_at, is_typed_from, simplified }
+import ./matching {
+  Endings, Placing, Stroke, is_match_anywhere, is_match_at, is_typed_from, simplified,
+}
 import ./refusal { Refusal }
 
 // `text` is as the catalog gives it, so that an app can look the title up by it.
@@ -85,8 +87,6 @@ spec fn is_being_typed(title: Title, before: [Char], after: [Char]) -> Bool {
   is_typed_from(before + after, chars)
     or (is_typed_from(before, chars) and is_typed_from(after, chars))
 }
-
-type Placing = from_start | from_inside | absent
 
 // The text after the cursor is looked for separately, anywhere in the title, so that a title stays
 // among the matches while a gap in the middle of it is being filled. It may also just carry on from
@@ -218,14 +218,43 @@ fn later_keys(open: OpenLetter) -> List<List<Char>> {
   open.letter.later().map(letter => matching.search_keys(letter.keys()))
 }
 
-type LaterLetters { queries: List<Query> }
+type LaterLetters {
+  rest: List<Char>,
+  typed: Endings,        // the text before the cursor, with each letter
+  whole: Endings,        // the same, and then the rest
+  queries: List<Query>,  // one for each letter
+}
+  claim @whole.stem == @typed.stem
+  claim @whole.endings.size == @typed.endings.size and @queries.size == @typed.endings.size
+  claim every i, ending in @typed.endings {
+    @whole.endings[i] == ending + @rest
+      and @queries[i].typed == @typed.stem + ending
+      and @queries[i].rest == @rest
+  }
 
 fn LaterLetters.new(open: OpenLetter, rest: [Char]) -> LaterLetters {
   stem = matching.search_keys(open.stem())
-  LaterLetters { queries: later_keys(open).map(ending => Query.new(copy stem + ending, rest)) }
+  endings = later_keys(open)
+  LaterLetters {
+    rest,
+    typed: Endings.new(stem, endings),
+    whole: Endings.new(stem, endings.map(ending => ending + copy rest)),
+    queries: endings.map(ending => Query.new(copy stem + ending, rest)),
+  }
 }
 
+// One pass over the title nearly always decides. The letters are only tried one at a time if it has
+// a lone vowel in the way, or if the cursor is inside one of its syllables.
 fn LaterLetters.place(self, title: Title) -> Placing {
+  claim result == best_placing(title, @typed.stem, @typed.endings, @rest)
+
+  if @queries.is_empty() { return :absent }
+  if matching.matches_anywhere(title.strokes, @rest) {
+    if @typed.place(title.strokes) is some(place) { return place }
+  } else if @whole.place(title.strokes) is some(:absent) {
+    return :absent
+  }
+
   var best = Placing.absent
   for query in @queries {
     match query.place(title) {

@@ -141,36 +141,66 @@ pub fn matches_anywhere(strokes: [Stroke], keys: [Char]) -> Bool {
   false
 }
 
-// Nearly always, each key has only one place to go. This returns none if one has two, which takes a
-// lone vowel: in 뉴ㅠ가, the ㅠ after ㄴ may finish 뉴 or be the next character.
+// Returns none if a key has two places to go.
 fn match_directly(strokes: [Stroke], start: Size, keys: [Char]) -> Bool? {
   require start <= strokes.size
 
   claim if result is some(is_match) { is_match == is_match_at(strokes, start, keys) }
 
+  match follow(strokes, start, keys) {
+    :reached(_) => true
+    :lost => false
+    :forked => none
+  }
+}
+
+type Trail = reached(Size) | lost | forked
+
+// Whether more keys match, after those that led from `start` to `at`.
+spec fn carries_on(strokes: [Stroke], start: Int, at: Int, keys: [Char]) -> Bool {
+  is_match_at(strokes, at, keys)
+    or (at > start
+      and strokes.get(at - 1) is some(last)
+      and last.is_initial
+      and is_match_at(strokes, initial_from(strokes, at), keys))
+}
+
+// Finds where the keys lead. Nearly always, each has only one place to go. It takes a lone vowel
+// for one to have two: in 뉴ㅠ가, the ㅠ after ㄴ may finish 뉴 or be the next character.
+fn follow(strokes: [Stroke], start: Size, keys: [Char]) -> Trail {
+  require start <= strokes.size
+
+  claim if result is :reached(end) { start <= end <= strokes.size }
+  claim every more: List<Char> {
+    match result {
+      :reached(end) =>
+        is_match_at(strokes, start, keys + more) == carries_on(strokes, start, end, more)
+      :lost => not is_match_at(strokes, start, keys + more)
+      :forked => true
+    }
+  }
+
   var at = start
   for i, key in keys {
     invariant start <= at <= strokes.size
-    invariant is_match_at(strokes, start, keys)
-      == (is_match_at(strokes, at, keys[i..])
-        or (at > start
-          and strokes[at - 1].is_initial
-          and is_match_at(strokes, initial_from(strokes, at), keys[i..])))
+    invariant every more: List<Char> {
+      is_match_at(strokes, start, keys + more) == carries_on(strokes, start, at, keys[i..] + more)
+    }
 
     if at > start and at < strokes.size and strokes[at - 1].is_initial {
       next = next_initial(strokes, at)
       if strokes[at].key != key {
         at = next
       } else if at < next < strokes.size and strokes[next].key == key {
-        return none
+        return :forked
       }
     }
 
-    if at == strokes.size or strokes[at].key != key { return false }
+    if at == strokes.size or strokes[at].key != key { return :lost }
     at += 1
   }
 
-  true
+  :reached(at)
 }
 
 // Returns whether the keys match from each stroke, and from the end. It works back from the last
@@ -205,6 +235,97 @@ fn next_initial(strokes: [Stroke], from: Size) -> Size {
   var at = from
   while at < strokes.size and not strokes[at].is_initial { at += 1 }
   at
+}
+
+// ## Several endings at once
+
+pub type Placing = from_start | from_inside | absent
+
+const slot_count = 256
+
+fn slot(key: Char) -> Size { Int(key) % slot_count }
+
+// A stem and the keys that may follow it. `may_start` rules out most strokes with one look.
+pub type Endings {
+  pub readonly stem: List<Char>,
+  pub readonly endings: List<List<Char>>,
+  may_start: [Bool; slot_count],
+}
+  claim every ending in @endings {
+    if (@stem + ending).first() is some(key) { @may_start[slot(key)] }
+  }
+
+pub fn Endings.new(stem: [Char], endings: [List<Char>]) -> Endings {
+  claim result.stem == stem and result.endings == endings
+
+  var may_start = [false; slot_count]
+  for at, ending in endings {
+    invariant every done in endings[..at] {
+      if (stem + done).first() is some(key) { may_start[slot(key)] }
+    }
+
+    if (stem.first() else ending.first()) is some(key) { may_start[slot(key)] = true }
+  }
+
+  Endings { stem, endings, may_start }
+}
+
+spec fn Endings.has_match_at(self, strokes: [Stroke], at: Int) -> Bool {
+  any ending in @endings { is_match_at(strokes, at, @stem + ending) }
+}
+
+// The best that the title is placed by the stem and any one ending. It goes through the title once,
+// however many endings there are, and returns none if the stem forks.
+pub fn Endings.place(self, strokes: [Stroke]) -> Placing? {
+  claim if result is some(place) {
+    (place is :from_start) == @has_match_at(strokes, 0)
+      and (place is :absent) == every ending in @endings {
+        not is_match_at(strokes, 0, @stem + ending)
+          and not is_match_anywhere(strokes, @stem + ending)
+      }
+  }
+
+  if try @match_at(strokes, 0) { return :from_start }
+  for at, stroke in strokes {
+    invariant every start in 0..at {
+      not (strokes[start].is_initial and @has_match_at(strokes, start))
+    }
+
+    if not @may_start[slot(stroke.key)] or not stroke.is_initial or at == 0 { continue }
+    if try @match_at(strokes, at) { return :from_inside }
+  }
+
+  :absent
+}
+
+fn Endings.match_at(self, strokes: [Stroke], start: Size) -> Bool? {
+  require start <= strokes.size
+
+  claim if result is some(is_match) { is_match == @has_match_at(strokes, start) }
+
+  end = match follow(strokes, start, @stem) {
+    :reached(end) => end
+    :lost => return false
+    :forked => return none
+  }
+
+  if @ends_at(strokes, end) { return true }
+  end > start and strokes[end - 1].is_initial and @ends_at(strokes, next_initial(strokes, end))
+}
+
+fn Endings.ends_at(self, strokes: [Stroke], at: Size) -> Bool {
+  require at <= strokes.size
+
+  claim result == any ending in @endings { is_match_at(strokes, at, ending) }
+
+  for ending in @endings {
+    first = ending.first() else return true
+    if at < strokes.size and strokes[at].key == first and matches_at(strokes, at, ending) {
+      return true
+    }
+  }
+
+  false
 }
 
 // ## Typing a title correctly

@@ -137,6 +137,29 @@ fn expect_agreement(typed_texts: [List<Piece>], titles: [List<Piece>]) {
   }
 }
 
+test "several endings at once place a title as the best of them does alone" {
+  set_time_limit(120s)
+  endings = each(["ㅏ", "ㅗ"], ["ㅅ", "a"], ["ㅗㅏ", "ㄱㅅ"], ["ㄱ", ""])
+  titles = all_texts(Piece.all, 3)
+  strokes = titles.map(title => strokes_of(title.map(piece => piece.char)))
+  for stem in all_texts([:g, :a, :go, :s], 3) {
+    keys = stem.map(piece => piece.keys).join("")
+    together = Endings.new(keys.char_list(), endings.map(ending => ending.char_list()))
+    for i, title in titles {
+      place = together.place(strokes[i]) else {
+        expect title.has(:a) or title.has(:wa)  // Only a lone vowel makes a fork.
+        continue
+      }
+
+      starts = List.filled_by(title.size + 1, at => {
+        endings.any(ending => plain_matches("{keys}{ending}", title[at..]))
+      })
+
+      expect (place is :from_start) == starts[0] and (place is not :absent) == starts.has(true)
+    }
+  }
+}
+
 test "matching agrees with the plain version on all short texts" {
   set_time_limit(120s)
   texts = all_texts(Piece.all, 3)

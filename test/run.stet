@@ -45,6 +45,16 @@ fn check_extremes(port: net.Port, longest: Str) {
   if last_reply(app, 3).settled != longest { panic("the longest title wasn't chosen") }
 }
 
+fn check_number_pad(port: net.Port, longest: Str) {
+  app = net.connect("127.0.0.1", port)
+  app.add("open 무한ㄷ\npress 2\nmode choose\ndown\n".bytes)
+  if last_reply(app, 4).total != episode_count { panic("wrong matches for a dot") }
+
+  // 뷁 is ㅂ, ㅜ, ㅔ, ㄹ and ㄱ. The last press shows ㅠ, which may still become ㅞ.
+  app.add("open {"뷁".repeat(499)}\npress 7\npress 3\npress 2\npress 2\n".bytes)
+  if last_reply(app, 5).matches != [longest] { panic("the longest title was lost") }
+}
+
 fn main() {
   program = Env.get("PROGRAM") else panic("PROGRAM isn't set")
   port = settings.port("PORT") else panic("PORT isn't set")
@@ -59,5 +69,6 @@ fn main() {
 
   check_many_apps(port)
   check_extremes(port, longest)
+  check_number_pad(port, longest)
   if exec.stop(server, :term, 10s) is not :exited(0) { panic("the server didn't stop cleanly") }
 }
