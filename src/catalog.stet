@@ -2,6 +2,7 @@
 import unicode
 import ./field { Field, OpenLetter, composed, unfitness }
 import ./hangul { spelled }
+import ./keypad { PadLetter }
 import ./matching {
   Endings, Placing, Stroke, is_match_anywhere, is_match_at, is_typed_from, simplified,
 }
@@ -88,6 +89,15 @@ spec fn is_being_typed(title: Title, before: [Char], after: [Char]) -> Bool {
     or (is_typed_from(before, chars) and is_typed_from(after, chars))
 }
 
+// The open letter's presses are the beginning of a letter that would be right.
+spec fn is_being_pressed(title: Title, open: OpenLetter, wanted: PadLetter, after: [Char]) -> Bool {
+  wanted.alphabet == open.letter.alphabet
+    and wanted.presses.starts_with(open.letter.presses)
+    and wanted.presses != open.letter.presses
+    and not wanted.is_dots()
+    and is_being_typed(title, open.stem() + wanted.keys(), after)
+}
+
 // The text after the cursor is looked for separately, anywhere in the title, so that a title stays
 // among the matches while a gap in the middle of it is being filled. It may also just carry on from
 // the cursor, which can be inside one of the title's syllables, as in 가|ㄴ도 for 간도.
@@ -131,18 +141,22 @@ spec fn best_placing(title: Title, stem: [Char], endings: [List<Char>], rest: [C
 
 // How a title is placed by the letters that the open one can still become, unless it already
 // matches the letter that's shown.
-spec fn later_placing(title: Title, field: Field) -> Placing {
-  open = field.searched_letter() else return :absent
-  rest = simplified(spelled(field.after))
-  is_listed = not open.letter.is_dots()
-    and placing(title, simplified(spelled(field.up_to_cursor())), rest) is not :absent
-  if is_listed { return :absent }
+spec fn later_placing(title: Title, open: OpenLetter, typed: [Char], rest: [Char]) -> Placing {
+  if not open.letter.is_dots() and placing(title, typed, rest) is not :absent { return :absent }
   best_placing(title, simplified(spelled(open.stem())), later_keys(open), rest)
 }
 
-spec fn placed_later(titles: [Title], count: Int, field: Field, wanted: Placing) -> [Int] {
-  range_list(0, count)
-    .filter(at => titles.get(at) is some(title) and later_placing(title, field) == wanted)
+spec fn placed_later(
+  titles: [Title],
+  count: Int,
+  open: OpenLetter,
+  typed: [Char],
+  rest: [Char],
+  wanted: Placing,
+) -> [Int] {
+  range_list(0, count).filter(
+    at => titles.get(at) is some(title) and later_placing(title, open, typed, rest) == wanted
+  )
 }
 
 // The position of every title that matches the field. With a letter open, first come those that
@@ -151,8 +165,10 @@ pub spec fn Catalog.matches(self, field: Field) -> [Int] {
   claim every position in result { 0 <= position < @titles.size }
 
   open = field.searched_letter() else return @text_matches(field)
-  later = placed_later(@titles, @titles.size, field, :from_start)
-    + placed_later(@titles, @titles.size, field, :from_inside)
+  typed = simplified(spelled(field.up_to_cursor()))
+  rest = simplified(spelled(field.after))
+  later = placed_later(@titles, @titles.size, open, typed, rest, :from_start)
+    + placed_later(@titles, @titles.size, open, typed, rest, :from_inside)
   if open.letter.is_dots() { later } else { @text_matches(field) + later }
 }
 
@@ -175,6 +191,18 @@ pub fn Catalog.search(self, field: Field) -> List<Size> {
   later = field.searched_letter().map(open => LaterLetters.new(open, rest))
   var shown = Group {}, others = Group {}
   for position, title in @titles {
+    invariant shown.from_start
+      == if shows_letter { placed(@titles, position, query.typed, rest, :from_start) } else { [] }
+    invariant shown.from_inside
+      == if shows_letter { placed(@titles, position, query.typed, rest, :from_inside) } else { [] }
+    invariant if field.searched_letter() is some(open) {
+      others.from_start == placed_later(@titles, position, open, query.typed, rest, :from_start)
+        and others.from_inside
+          == placed_later(@titles, position, open, query.typed, rest, :from_inside)
+    } else {
+      others.from_start.is_empty() and others.from_inside.is_empty()
+    }
+
     as_shown = if shows_letter { query.place(title) } else { :absent }
     if as_shown is not :absent {
       shown.add(position, as_shown)
@@ -183,7 +211,82 @@ pub fn Catalog.search(self, field: Field) -> List<Size> {
     }
   }
 
-  shown.from_start + shown.from_inside + others.from_start + others.from_inside
+  found = shown.from_start + shown.from_inside + others.from_start + others.from_inside
+  prove every position, title in @titles {
+    if not has_dots and is_being_typed(title, field.up_to_cursor(), field.after) {
+      found.has(position)
+    }
+  } by {
+    typed_title_is_placed(title, field.up_to_cursor(), field.after)
+  }
+
+  found
+}
+
+// A title that's being pressed correctly is among the matches too, halfway through a letter.
+pub proof fn pressed_title_matches(catalog: Catalog, field: Field, wanted: PadLetter, at: Size) {
+  require keypad.layout.has(wanted) and at < catalog.titles.size
+
+  // These only suppose that there's enough memory, as a search does.
+  require unicode.nfc(catalog.titles[at].text) returns _
+  require if field.searched_letter() is some(open) {
+    open.stem() returns _ and later_keys(open) returns _
+  }
+
+  spec title = catalog.titles[at]
+  claim if field.searched_letter() is some(open)
+      and is_being_pressed(title, open, wanted, field.after) {
+    catalog.matches(field).has(at)
+  }
+
+  if field.searched_letter() is some(open) {
+    spec typed = simplified(spelled(field.up_to_cursor()))
+    spec rest = simplified(spelled(field.after))
+    spec count = catalog.titles.size
+    pressed_title_is_placed(title, open, wanted, field.after)
+    is_in_its_places(catalog.titles, count, open, typed, rest, at)
+  }
+}
+
+proof fn is_in_its_places(
+  titles: [Title],
+  count: Int,
+  open: OpenLetter,
+  typed: [Char],
+  rest: [Char],
+  at: Int,
+) {
+  require 0 <= at < count <= titles.size
+
+  claim placed(titles, count, typed, rest, placing(titles[at], typed, rest)).has(at)
+  claim placed_later(titles, count, open, typed, rest, later_placing(titles[at], open, typed, rest))
+    .has(at)
+
+  prove range_list(0, count)[at] == at
+}
+
+proof fn typed_title_is_placed(title: Title, before: [Char], after: [Char]) {
+  claim if is_being_typed(title, before, after) {
+    placing(title, simplified(spelled(before)), simplified(spelled(after))) != :absent
+  }
+
+  matching.typed_text_matches(before, composed(title.text))
+  matching.typed_text_matches(after, composed(title.text))
+  matching.typed_text_matches(before + after, composed(title.text))
+  matching.keys_join(before, after)
+  matching.beginning_is_typed(before, after, composed(title.text))
+}
+
+proof fn pressed_title_is_placed(title: Title, open: OpenLetter, wanted: PadLetter, after: [Char]) {
+  require keypad.layout.has(wanted)
+
+  spec stem = simplified(spelled(open.stem()))
+  claim if is_being_pressed(title, open, wanted, after) {
+    best_placing(title, stem, later_keys(open), simplified(spelled(after))) != :absent
+  }
+
+  typed_title_is_placed(title, open.stem() + wanted.keys(), after)
+  matching.keys_join(open.stem(), wanted.keys())
 }
 
 type Group { from_start: List<Size> = [], from_inside: List<Size> = [] }

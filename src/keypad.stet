@@ -7,7 +7,10 @@ const dot = 'ㆍ'
 
 // What a run of presses shows. That's one character, or two for ㅝ, ㅞ and a pair of dots.
 pub data PadLetter { alphabet: Alphabet, presses: Text, first: Char, second: Char? }
-  where alphabet is :hangul or (Letter.of(first) is none and second is none)
+  where alphabet is :hangul or (Letter.of(first) is none and second is none),
+    second is none
+      or (first == dot and second == dot)
+      or (first == 'ㅜ' and second is some('ㅓ' | 'ㅔ'))
 
 // Repeating one of these keys goes through its letters, and then starts over.
 const consonant_keys: List<(Char, Text)> = [
