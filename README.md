@@ -32,8 +32,10 @@ connection has one field at a time, which holds up to 500 characters.
 | `open`, `open TEXT` | any | Starts a new field in `hangul` mode, with the cursor at its end |
 | `mode NAME` | any | Changes to `hangul`, `latin`, `cursor` or `choose`, and settles the unfinished syllable |
 | `type KEY` | hangul, latin | Types one of the mode's letters, a digit or an ASCII punctuation mark |
+| `press D` | hangul, latin | Presses a digit, 0 to 9, on the number pad |
+| `next` | hangul, latin | Closes the number pad's open letter, if there is one |
 | `space` | hangul, latin | Types a space |
-| `backspace` | all but choose | Removes the unfinished syllable's last letter, or else the character before the cursor |
+| `backspace` | all but choose | Removes the open letter, or else the unfinished syllable's last, or else the character before the cursor |
 | `left`, `right`, `home`, `end` | cursor | Moves the cursor |
 | `up`, `down` | choose | Moves the highlight, and turns the page when it has to |
 | `select` | choose | Replaces the text with the highlighted title, and goes back to `hangul` |
@@ -48,19 +50,44 @@ keyboard, from U+3131 to U+3163. Pairs such as ㅘ and ㄺ are typed as two lett
 | In a reply | What it is |
 |-|-|
 | `mode` | The field's mode, or `closed` |
-| `settled` | All of the text but the unfinished syllable |
-| `unfinished` | The syllable that's being typed, or `""`. Show it at the cursor |
+| `settled` | All of the text but what's unfinished |
+| `unfinished` | The syllable that's being typed, or `""`. With a letter open, it can be several characters. Show it at the cursor |
 | `cursor` | How many code points of `settled` are before the cursor |
 | `matches`, `total` | A page of up to 10 matching titles, and how many match in all |
 | `highlight`, `skipped` | Only while choosing among matches: the highlighted one's index in `matches`, and how many are on earlier pages |
 | `chosen` | Only after `select`: the title, as the catalog has it |
 | `error` | Only if the request was refused. The rest of the reply shows the unchanged field |
 
-The errors are `not_open`, `wrong_mode`, `bad_key` (which this mode can't type), `bad_text` (a
-control character after `open`), `field_full` and `no_match`. Two more close the connection:
+The errors are `not_open`, `wrong_mode`, `bad_key` (which this mode can't type or press), `bad_text`
+(a control character after `open`), `field_full` and `no_match`. Two more close the connection:
 `bad_request`, for a line that isn't a command or is over 8,192 bytes, and `busy`, when the server
 is full. A connection that's silent for 30 minutes is closed too. To carry on after that or a
 restart, send `open` with the last text.
+
+## The number pad
+
+Hangul is pressed as on a Korean phone (Cheonjiin). Repeating a consonant key, or any Latin one,
+goes through its letters and then starts over. In `latin`, 0 and 1 type their digit at once.
+
+    4 ㄱㅋㄲ  5 ㄴㄹ  6 ㄷㅌㄸ  7 ㅂㅍㅃ  8 ㅅㅎㅆ  9 ㅈㅊㅉ  0 ㅇㅁ
+    2 abc2  3 def3  4 ghi4  5 jkl5  6 mno6  7 pqrs7  8 tuv8  9 wxyz9
+
+Vowels are these sequences. 2 and 22 aren't letters yet, and show as one and two dots (ㆍ, U+318D).
+ㅝ and ㅞ count as ㅜ and then ㅓ or ㅔ. Other pairs join as they do for `type`, so 2312 is ㅘ.
+
+    1 ㅣ  12 ㅏ  121 ㅐ  122 ㅑ  1221 ㅒ
+    21 ㅓ  211 ㅔ  221 ㅕ  2211 ㅖ  23 ㅗ  223 ㅛ
+    3 ㅡ  32 ㅜ  322 ㅠ  3221 ㅝ  32211 ㅞ
+
+The letter that's being pressed, or its dots, is *open*. It's shown as if `type` had sent it, but
+settles nothing until it's closed.
+- A press that doesn't continue it closes it and starts another, and `next` only closes it. There's
+  no timer, so an app that wants one sends `next`.
+- Closing it leaves the field as `type` would have. Closed dots settle the syllable and stay in the
+  text, where searches ignore them.
+- Backspace removes all of it, except that ㅝ and ㅞ leave a closed ㅜ.
+- Other requests close it first, unless they're refused or ask for the current mode.
+- A press that would show over 500 characters, counting dots, is `field_full`.
 
 ## Matching
 
@@ -69,8 +96,14 @@ full or as its initial consonant, and the last may be partial. So 뭏, 무한ㄷ
 all find 무한도전. Spaces, punctuation, accents and capitals are ignored. Titles that match from their
 start come first, then those with fewer letters, then those that are earlier in the catalog.
 
+While a letter is open, the titles that match it as it's shown come first (none, for dots). Then
+come those that match any letter that it can still become without starting over, in the same order.
+`mode choose` closes the letter, but keeps that list until the mode is left.
+
 Each key searches the whole catalog, which takes 8 to 20 ms of one core for 100,000 titles. That can
-double when there's text after the cursor, and `up`, `down` and `select` search twice.
+double when there's text after the cursor, and `up`, `down` and `select` search twice. A press takes
+up to about twice as long as `type`. It can take longer if most titles have a lone vowel in the part
+that was typed, or have the cursor inside one of their syllables.
 
 ## What's proved
 
@@ -82,14 +115,24 @@ double when there's text after the cursor, and `up`, `down` and `select` search 
 - Backspace in an unfinished syllable removes only its last letter.
 - Changing modes or moving the cursor never loses, doubles or reorders a character.
 
+**The number pad**
+- A press continues the open letter or starts another, as the layout says. The text is then what
+  typing that letter's keys would make, and `next` closes the letter without changing that text.
+- A press never changes or takes back settled text.
+- Backspace leaves what was there before the open letter, or of ㅝ and ㅞ, that and a typed ㅜ.
+- A title is among the matches if the letter that's shown is right, or if the open letter's presses
+  begin one that would be.
+
 **Searching**
 - Every title in the catalog's text is loaded, once, and nothing else is. That text is only refused
   for a title that's too long or has a control character.
 - A title that's being typed correctly is among the matches. It may be typed from any of its
   characters, with any syllables as just their initials, whichever syllables the keys are attached
   to, and wherever the cursor is. The two sides of the cursor may also be separate pieces of it.
+  Open dots, and the list that's kept from them, only find the vowels that they can become.
 - The matches are exactly the titles whose keys match, each once. Those that match from their start
-  come first, and then those with fewer letters.
+  come first, and then those with fewer letters. With a letter open, or kept for choosing, that's so
+  of each of the two groups.
 
 **Requests and replies**
 - A line is read as a request if, and only if, it's that request's line in the table above.
@@ -109,6 +152,8 @@ at the text that was read from the catalog's file.
 
 The proofs take these as given, so a mistake in one would leave them true:
 - The tables of letters, and so the keys that spell each syllable. All 11,172 are tested.
+- The number pad's layout: which presses make each letter, and when a key starts over. Every letter
+  is tested, and so is that its presses lead to it.
 - Which keys each mode accepts, on every character.
 - Which characters a search ignores or simplifies, such as spaces, accents and capitals.
 - The numbers 500 and 8,192, and the names of the modes, moves, errors and a reply's members.
@@ -125,6 +170,7 @@ Whole sessions and matching are also compared with plain versions, which have th
 
 ## The code
 
-From the bottom up, src/ has `letters` and `hangul` (the alphabet), `composer` (syllables), `field`
-(modes and editing), `matching` and `catalog` (search), `protocol` and `session` (requests and
-replies), and `talk` and `main` (the network). The lemmas about matching are in src/proofs/.
+From the bottom up, src/ has `letters` and `hangul` (the alphabet), `composer` (syllables), `keypad`
+(the number pad's layout), `field` (modes and editing), `matching` and `catalog` (search),
+`protocol` and `session` (requests and replies), and `talk` and `main` (the network). The lemmas
+about matching are in src/proofs/.
