@@ -102,8 +102,8 @@ come those that match any letter that it can still become without starting over,
 
 Each key searches the whole catalog, which takes 8 to 20 ms of one core for 100,000 titles. That can
 double when there's text after the cursor, and `up`, `down` and `select` search twice. A press takes
-up to about twice as long as `type`. It can take longer if most titles have a lone vowel in the part
-that was typed, or have the cursor inside one of their syllables.
+up to about twice as long as `type`, or three times if the cursor is inside a syllable of nearly
+every title.
 
 ## What's proved
 

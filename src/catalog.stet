@@ -346,17 +346,14 @@ fn LaterLetters.new(open: OpenLetter, rest: [Char]) -> LaterLetters {
   }
 }
 
-// One pass over the title nearly always decides. The letters are only tried one at a time if it has
-// a lone vowel in the way, or if the cursor is inside one of its syllables.
+// One pass over the title nearly always decides. The letters are only tried one at a time if it
+// matches with the cursor inside one of its syllables.
 fn LaterLetters.place(self, title: Title) -> Placing {
   claim result == best_placing(title, @typed.stem, @typed.endings, @rest)
 
   if @queries.is_empty() { return :absent }
-  if matching.matches_anywhere(title.strokes, @rest) {
-    if @typed.place(title.strokes) is some(place) { return place }
-  } else if @whole.place(title.strokes) is some(:absent) {
-    return :absent
-  }
+  if matching.matches_anywhere(title.strokes, @rest) { return @typed.place(title.strokes) }
+  if @whole.place(title.strokes) is :absent { return :absent }
 
   var best = Placing.absent
   for query in @queries {

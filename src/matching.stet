@@ -212,20 +212,25 @@ fn match_every_way(strokes: [Stroke], keys: [Char]) -> List<Bool> {
 
   var matches = List.filled(strokes.size + 1, true)
   for i, key in reverse keys {
-    // The list has the answers for the keys that are done. It can be updated in place, because each
-    // new answer only reads those for later strokes.
+    // The list has the answers for the keys that are done.
     invariant matches.size == strokes.size + 1
       and every at in 0..=strokes.size { matches[at] == is_match_at(strokes, at, keys[i..]) }
 
-    for at, stroke in strokes {
-      matches[at] = stroke.key == key
-        and (matches[at + 1] or (stroke.is_initial and matches[next_initial(strokes, at + 1)]))
-    }
-
-    matches[strokes.size] = false
+    put_key_first(edit matches, strokes, key)
   }
 
   matches
+}
+
+// Turns the answers for some keys into those for this key and then them. That can be done in place,
+// because each new answer only reads those for later strokes.
+inline fn put_key_first(edit matches: List<Bool>, strokes: [Stroke], key: Char) {
+  for at, stroke in strokes {
+    matches[at] = stroke.key == key
+      and (matches[at + 1] or (stroke.is_initial and matches[next_initial(strokes, at + 1)]))
+  }
+
+  matches[strokes.size] = false
 }
 
 // Returns the size of `strokes` if there are no more initials.
@@ -275,29 +280,47 @@ spec fn Endings.has_match_at(self, strokes: [Stroke], at: Int) -> Bool {
 }
 
 // The best that the title is placed by the stem and any one ending. It goes through the title once,
-// however many endings there are, and returns none if the stem forks.
-pub fn Endings.place(self, strokes: [Stroke]) -> Placing? {
-  claim if result is some(place) {
-    (place is :from_start) == @has_match_at(strokes, 0)
-      and (place is :absent) == every ending in @endings {
-        not is_match_at(strokes, 0, @stem + ending)
-          and not is_match_anywhere(strokes, @stem + ending)
-      }
+// however many endings there are.
+pub fn Endings.place(self, strokes: [Stroke]) -> Placing {
+  claim (result is :from_start) == @has_match_at(strokes, 0)
+  claim (result is :absent) == every ending in @endings {
+    not is_match_at(strokes, 0, @stem + ending) and not is_match_anywhere(strokes, @stem + ending)
   }
 
-  if try @match_at(strokes, 0) { return :from_start }
+  is_from_start = @match_at(strokes, 0) else return @place_every_way(strokes)
+  if is_from_start { return :from_start }
   for at, stroke in strokes {
-    invariant every start in 0..at {
-      not (strokes[start].is_initial and @has_match_at(strokes, start))
-    }
-
     if not @may_start[slot(stroke.key)] or not stroke.is_initial or at == 0 { continue }
-    if try @match_at(strokes, at) { return :from_inside }
+    is_match = @match_at(strokes, at) else return @place_every_way(strokes)
+    if is_match { return :from_inside }
   }
 
   :absent
 }
 
+// This works back from the endings, as match_every_way does from the last key.
+fn Endings.place_every_way(self, strokes: [Stroke]) -> Placing {
+  claim (result is :from_start) == @has_match_at(strokes, 0)
+  claim (result is :absent)
+    == (not @has_match_at(strokes, 0) and every at in 0..strokes.size {
+      not (strokes[at].is_initial and @has_match_at(strokes, at))
+    })
+
+  var matches = List.filled_by(strokes.size + 1, at => @ends_at(strokes, at))
+  for i, key in reverse @stem {
+    invariant matches.size == strokes.size + 1 and every at in 0..=strokes.size {
+      matches[at] == any ending in @endings { is_match_at(strokes, at, @stem[i..] + ending) }
+    }
+
+    put_key_first(edit matches, strokes, key)
+  }
+
+  if matches[0] { return :from_start }
+  is_inside = any at in 0..strokes.size { strokes[at].is_initial and matches[at] }
+  if is_inside { :from_inside } else { :absent }
+}
+
+// Returns none if a key of the stem has two places to go.
 fn Endings.match_at(self, strokes: [Stroke], start: Size) -> Bool? {
   require start <= strokes.size
 

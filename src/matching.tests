@@ -146,11 +146,7 @@ test "several endings at once place a title as the best of them does alone" {
     keys = stem.map(piece => piece.keys).join("")
     together = Endings.new(keys.char_list(), endings.map(ending => ending.char_list()))
     for i, title in titles {
-      place = together.place(strokes[i]) else {
-        expect title.has(:a) or title.has(:wa)  // Only a lone vowel makes a fork.
-        continue
-      }
-
+      place = together.place(strokes[i])
       starts = List.filled_by(title.size + 1, at => {
         endings.any(ending => plain_matches("{keys}{ending}", title[at..]))
       })
