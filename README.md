@@ -102,7 +102,7 @@ come those that match any letter that it can still become without starting over,
 
 Each key searches the whole catalog, which takes 8 to 20 ms of one core for 100,000 titles. That can
 double when there's text after the cursor, and `up`, `down` and `select` search twice. A press takes
-up to about twice as long as `type`, or three times if the cursor is inside a syllable of nearly
+up to about twice as long as `type`, or four times if the cursor is inside a syllable of nearly
 every title.
 
 ## What's proved
