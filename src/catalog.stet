@@ -273,6 +273,8 @@ proof fn typed_title_is_placed(title: Title, before: [Char], after: [Char]) {
   matching.typed_text_matches(before, composed(title.text))
   matching.typed_text_matches(after, composed(title.text))
   matching.typed_text_matches(before + after, composed(title.text))
+
+  // If it's the whole text that's right, then so is its part before the cursor.
   matching.keys_join(before, after)
   matching.beginning_is_typed(before, after, composed(title.text))
 }

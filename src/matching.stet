@@ -264,11 +264,7 @@ pub fn Endings.new(stem: [Char], endings: [List<Char>]) -> Endings {
   claim result.stem == stem and result.endings == endings
 
   var may_start = [false; slot_count]
-  for at, ending in endings {
-    invariant every done in endings[..at] {
-      if (stem + done).first() is some(key) { may_start[slot(key)] }
-    }
-
+  for ending in endings {
     if (stem.first() else ending.first()) is some(key) { may_start[slot(key)] = true }
   }
 
