@@ -152,8 +152,8 @@ at the text that was read from the catalog's file.
 
 The proofs take these as given, so a mistake in one would leave them true:
 - The tables of letters, and so the keys that spell each syllable. All 11,172 are tested.
-- The number pad's layout: which presses make each letter, and when a key starts over. Every letter
-  is tested, and so is that its presses lead to it.
+- The number pad's layout: which presses make each letter, when a key starts over, and that only the
+  letters that an open one can still become are searched for. Every letter's presses are tested.
 - Which keys each mode accepts, on every character.
 - Which characters a search ignores or simplifies, such as spaces, accents and capitals.
 - The numbers 500 and 8,192, and the names of the modes, moves, errors and a reply's members.
