@@ -1,9 +1,10 @@
 # Notes
 
 ## Open questions about the spec
-- **May a dot go past the end of a full field?** A press that would show over 500 characters is
-  refused, and dots count. So the pad can't finish a 500th character such as 거, which passes through
-  ㄱㆍ, though `type` can. We follow the ticket, and keep the limit.
+- **Should a refused key still go back to typing?** The ticket changes the mode first and then handles
+  the key, which may be `bad_key` or `field_full`. But by rule 7 a refused key changes nothing. We
+  keep rule 7: the error is the typing mode's, and the field stays in `cursor` or `choose`, with its
+  list and its highlight.
 
 ## Rules that must always hold
 1. Every letter that I type appears once, in the order that I typed it, however the syllables regroup.
@@ -19,6 +20,9 @@
    a letter.
 9. Once its letter is closed, the number pad gives the same text as typing those letters would.
 10. Pressing never changes or takes back settled text.
+11. The key that takes me back to typing goes in once, at the cursor.
+12. I come back to the alphabet that I was last in, however often I've gone between `cursor` and
+    `choose`.
 
 ## Other rules
 - `type` takes the 33 letters of the two-set (dubeolsik) keyboard, and `press` is Cheonjiin.
@@ -40,7 +44,11 @@
 - Backspace doesn't reopen the letter that the removed one's first press closed.
 - `press` with no character, or with more than one, is `bad_request`, as it is for `type`.
 - A move or a Backspace at the edge of the text or of the matches does nothing, and isn't an error.
-- In `cursor` and `choose`, `type` and `space` are refused with `bad_key`, and not `wrong_mode`.
+  In `choose`, that Backspace still goes back to typing.
+- In `cursor` and `choose`, `type`, `space` and `press` go back to the typing mode, and so does
+  Backspace in `choose`. The key doesn't pick the alphabet, so after `hangul`, `type a` is `bad_key`.
+- Dots count toward the 500 characters. So the pad can't finish a 500th character such as 거, which
+  passes through ㄱㆍ, though `type` can.
 - The highlight starts at the first match each time that the mode changes to `choose`.
 - The reply to `close` has the first page of matches and no highlight, even from `choose`. They're
   the matches of the closed text, without those that an open letter had added.
