@@ -18,14 +18,17 @@ pub data OpenLetter { letter: PadLetter, before: List<Char>, unfinished: Block? 
 // settled.
 pub type Field {
   pub readonly mode: Mode = :hangul,
-  pub readonly before: List<Char>,         // the text before the cursor
-  pub readonly unfinished: Block? = none,  // which is shown at the cursor
-  pub readonly after: List<Char> = [],     // the settled text after the cursor
-  pub readonly highlight: Size = 0,        // which of the matches is highlighted, while choosing
+  pub readonly typing_mode: Mode = :hangul,  // whichever of hangul and latin it was last in
+  pub readonly before: List<Char>,           // the text before the cursor
+  pub readonly unfinished: Block? = none,    // which is shown at the cursor
+  pub readonly after: List<Char> = [],       // the settled text after the cursor
+  pub readonly highlight: Size = 0,          // which of the matches is highlighted, while choosing
   pub readonly open: OpenLetter? = none,
   pub readonly kept: OpenLetter? = none,  // while choosing, the letter that was open until then
 }
   claim @before.size + (if @unfinished is none { 0 } else { 1 }) + @after.size <= max_size
+  claim @typing_mode is :hangul | :latin
+  claim @mode == @typing_mode or @mode is :cursor | :choose
   claim @unfinished is none or @mode is :hangul
   claim @highlight == 0 or @mode is :choose
   claim @kept is none or @mode is :choose
@@ -191,6 +194,7 @@ fn Field.type_letter(edit self, letter: Letter) fails Refusal {
 // is removed whole, except that ㅝ and ㅞ leave their ㅜ.
 pub spec fn Field.has_erased(self, was: Field) -> Bool {
   if @after != was.after or @mode != was.mode or @open is not none { return false }
+  if @typing_mode != was.typing_mode { return false }
   if was.open is some(open) {
     if open.letter.is_pair() {
       return @before == open.before + settled_by(open.unfinished, 'ㅜ')
@@ -368,6 +372,7 @@ pub fn Field.close_letter(edit self) fails Refusal {
 // syllable.
 pub spec fn Field.has_switched(self, was: Field, mode: Mode) -> Bool {
   @mode == mode
+    and @typing_mode == (if mode is :hangul | :latin { mode } else { was.typing_mode })
     and @up_to_cursor() == was.up_to_cursor()
     and @after == was.after
     and if mode == was.mode {
@@ -387,6 +392,7 @@ pub fn Field.set_mode(edit self, mode: Mode) {
   kept = if mode is :choose { copy @open } else { none }
   @settle()
   @mode = mode
+  if mode is :hangul | :latin { @typing_mode = mode }
   @kept = kept
   @highlight = 0
 }
@@ -395,7 +401,8 @@ pub type Move = left | right | home | end
 
 // Whether this has the text of `was`, with the cursor where the move takes it.
 pub spec fn Field.has_moved(self, was: Field, move: Move) -> Bool {
-  @mode == was.mode and @before + @after == was.before + was.after and match move {
+  if @mode != was.mode or @typing_mode != was.typing_mode { return false }
+  @before + @after == was.before + was.after and match move {
     :left => @before.size == was.before.size - (if was.before.is_empty() { 0 } else { 1 })
     :right => @after.size == was.after.size - (if was.after.is_empty() { 0 } else { 1 })
     :home => @before.is_empty()
@@ -434,6 +441,7 @@ pub spec fn Field.has_stepped(self, was: Field, direction: Direction, match_coun
   wanted = if direction is :up { was.highlight - 1 } else { was.highlight + 1 }
   is_stopped = if direction is :up { wanted < 0 } else { wanted >= match_count }
   @mode == was.mode
+    and @typing_mode == was.typing_mode
     and @before == was.before
     and @unfinished == was.unfinished
     and @after == was.after

@@ -76,6 +76,19 @@ test "leaving Hangul settles the syllable once, however often the mode changes" 
   expect field.picture() == "한[ㅏ]"
 }
 
+test "the typing mode is the last of Hangul and Latin, whatever modes follow it" {
+  var field = Field.new("")
+  expect field.typing_mode == :hangul
+
+  field.set_mode(each(Mode.all))
+  last = each(Mode.hangul, Mode.latin)
+  field.set_mode(last)
+  for _ in 0..3 {
+    field.set_mode(each(Mode.cursor, Mode.choose))
+    expect field.typing_mode == last
+  }
+}
+
 test "Latin letters are typed only in their mode" {
   var field = Field.new("")
   field.set_mode(:latin)
