@@ -94,6 +94,13 @@ fn Field.is_full(self) -> Bool { @up_to_cursor().size + @after.size >= max_size 
 
 // ## Typing
 
+// The field as a key finds it, which is back in its typing mode.
+pub spec fn Field.resumed(self) -> Field {
+  claim result.has_switched(self, @typing_mode)
+
+  Field { ..self, mode: @typing_mode, highlight: 0, kept: none }
+}
+
 // Spaces, digits and punctuation can be typed with either alphabet.
 fn Mode.has_key(self, key: Char) -> Bool {
   is_latin = key is 'a'..='z' | 'A'..='Z'
@@ -147,16 +154,20 @@ pub fn Field.type_key(edit self, key: Char) fails Refusal {
     spelled(@up_to_cursor()) == spelled(old @up_to_cursor()) + [key]
   }
 
-  claim if (old self).key_refusal(key) is some(reason) {
+  claim if (old self).resumed().key_refusal(key) is some(reason) {
     fails reason
   } else {
-    succeeds and @has_typed(old self, key)
+    succeeds and @has_typed((old self).resumed(), key)
   }
 
   claim if fails { identical(self, old self) }
 
-  if not @mode.has_key(key) { fail Refusal.bad_key }
-  @insert(key)
+  if not @typing_mode.has_key(key) { fail Refusal.bad_key }
+
+  var typed = copy self  // so that a key which doesn't fit leaves the mode as it was
+  typed.set_mode(@typing_mode)
+  typed.insert(key)
+  self = typed
 }
 
 fn Field.insert(edit self, key: Char) fails Refusal {
@@ -283,7 +294,7 @@ spec fn Field.opened_by(self, digit: Char) -> OpenLetter? {
 
 // Why the field won't take this press, or none if it will.
 pub spec fn Field.press_refusal(self, digit: Char) -> Refusal? {
-  if @mode is :cursor | :choose or digit is not '0'..='9' { return :bad_key }
+  if digit is not '0'..='9' { return :bad_key }
   open = @opened_by(digit) else return @key_refusal(digit)
   size = open.typed_before().size + chars_of(open.typed_unfinished()).size + @after.size
   if size > max_size { :field_full } else { none }
@@ -304,18 +315,25 @@ pub fn Field.press(edit self, digit: Char) fails Refusal {
     and @settled()[..(old self).settled().size] == (old self).settled()
     and @after == old @after
 
-  claim if (old self).press_refusal(digit) is some(reason) {
+  // The press that goes back to typing adds one character, at the cursor.
+  claim if succeeds and old @mode is :cursor | :choose {
+    @up_to_cursor().size == old @before.size + 1
+      and @up_to_cursor()[..old @before.size] == old @before
+  }
+
+  claim if (old self).resumed().press_refusal(digit) is some(reason) {
     fails reason
   } else {
-    succeeds and @has_pressed(old self, digit)
+    succeeds and @has_pressed((old self).resumed(), digit)
   }
 
   claim if fails { identical(self, old self) }
 
-  alphabet = @mode.alphabet() else fail Refusal.bad_key
+  alphabet = @typing_mode.alphabet() else panic("a typing mode has an alphabet")
   if digit is not '0'..='9' { fail Refusal.bad_key }
 
-  var pressed = copy self  // so that a letter which doesn't fit leaves the last one open
+  var pressed = copy self  // so that a letter which doesn't fit leaves the field as it was
+  pressed.set_mode(@typing_mode)
   if @open?.letter.continued(digit) is some(letter) {
     pressed.remove_open_letter()
     pressed.open_letter(letter)

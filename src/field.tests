@@ -97,8 +97,11 @@ test "Latin letters are typed only in their mode" {
   expect field.move_cursor(:left) fails :wrong_mode
 
   field.set_mode(:cursor)
-  expect field.type_key('a') fails :bad_key
+  expect field.type_key('ㄱ') fails :bad_key
   expect field.picture() == "SNL 9[]"
+
+  field.type_key('a')
+  expect field.mode == :latin and field.picture() == "SNL 9a[]"
 }
 
 test "the cursor stops at each end, and text is edited where it is" {
@@ -200,6 +203,15 @@ test "each dot counts toward a full field" {
   field.press_all("42")
   expect field.press('2') fails :field_full
   field.press_all("1")
+  expect field.picture() == "{start}[거]"
+}
+
+test "the pad can't finish a 500th 거, though `type` can" {
+  start = "가".repeat(499)
+  var field = Field.new(start)
+  field.press('4')
+  expect field.press('2') fails :field_full
+  field.type_key('ㅓ')
   expect field.picture() == "{start}[거]"
 }
 

@@ -68,11 +68,12 @@ test "the number pad types, and only a request that's carried out closes its let
     closed = ask("tv", ["next"])
     expect closed.settled == "1거" and closed.unfinished == "니" and closed.cursor == 2
     for mode in ["cursor", "choose"] {
-      expect ask("tv", ["mode {mode}", "press 4"]).error == "bad_key"
+      expect ask("tv", ["mode {mode}", "press *"]).error == "bad_key"
       expect ask("tv", ["next"]).error == "wrong_mode"
+      expect ask("tv", ["press 4"]).mode == "hangul"
     }
 
-    expect ask("tv", ["mode hangul", "press 2", "close"]).settled == "1거니ㆍ"
+    expect ask("tv", ["mode hangul", "press 2", "close"]).settled == "1거니ㄱㄱㆍ"
   })
 }
 

@@ -35,6 +35,12 @@ pub fn Session.answer(edit self, request: Request, catalog: Catalog) -> Reply us
     result.error is none and is_carried_out(request, old @field, @field, result.chosen, catalog)
   }
 
+  // The viewer stays with their alphabet until they ask for one, or start again.
+  claim if old @field is some(was) and @field is some(now) {
+    now.typing_mode == was.typing_mode
+      or request is :set_mode(:hangul | :latin) | :open(_) | :select
+  }
+
   // The reply shows the field as it now is, or as it was left if this request closed it.
   claim match (old @field, @field) {
     (some(was), none) => shows_closed(result, was, catalog)
@@ -113,8 +119,8 @@ spec fn refusal_for(request: Request, open_field: Field?, catalog: Catalog) -> R
   field = open_field else return :not_open
   match request {
     :open(_) | :close | :set_mode(_) => none
-    :type_key(key) => field.key_refusal(key)
-    :press(digit) => field.press_refusal(digit)
+    :type_key(key) => field.resumed().key_refusal(key)
+    :press(digit) => field.resumed().press_refusal(digit)
     :next => if field.mode is :cursor | :choose { :wrong_mode } else { none }
     :backspace => if field.mode is :choose { :wrong_mode } else { none }
     :move_cursor(_) => if field.mode is :cursor { none } else { :wrong_mode }
@@ -140,8 +146,8 @@ spec fn is_carried_out(
   was = first else return false
   match request {
     :open(_) | :close => false
-    :type_key(key) => now.has_typed(was, key)
-    :press(digit) => now.has_pressed(was, digit)
+    :type_key(key) => now.has_typed(was.resumed(), key)
+    :press(digit) => now.has_pressed(was.resumed(), digit)
     :next => now.has_closed_letter(was)
     :backspace => now.has_erased(was)
     :set_mode(mode) => now.has_switched(was, mode)

@@ -66,7 +66,7 @@ test "choosing and editing don't mix" {
   expect session.ask(catalog, ["open 뉴", "select"]).error == "wrong_mode"
   expect session.ask(catalog, ["down"]).error == "wrong_mode"
   expect session.ask(catalog, ["mode choose", "backspace"]).error == "wrong_mode"
-  expect session.ask(catalog, ["type 1"]).error == "bad_key"
+  expect session.ask(catalog, ["type a"]).error == "bad_key"
   expect session.ask(catalog, ["close"]).settled == "뉴"
 }
 
@@ -211,7 +211,7 @@ test "choosing keeps the list that an open letter had, until that mode is left" 
   catalog = sample()
   var session = opened(catalog)
   expect session.press(catalog, "42").picture() == "[ㄱㆍ] 거미 고래"
-  for line in ["mode choose", "mode choose", "press 4"] {
+  for line in ["mode choose", "mode choose", "press *"] {
     expect session.ask(catalog, [line]).picture() == "ㄱㆍ[] 거미 고래"
   }
 
@@ -244,8 +244,8 @@ test "`type` closes the letter, unless it's refused" {
   expect session.ask(catalog, ["mode hangul"]) == first
   expect session.press(catalog, "4").unfinished == "ㅋ"
   expect session.ask(catalog, ["type ㅗ"]).picture() == "[코] 코난"
-  expect session.ask(catalog, ["mode cursor", "press 4"]).error == "bad_key"
-  expect session.ask(catalog, ["next"]).error == "wrong_mode"
+  expect session.ask(catalog, ["mode cursor", "press 4"]).mode == "hangul"
+  expect session.ask(catalog, ["mode cursor", "next"]).error == "wrong_mode"
 }
 
 test "a full field refuses the press that would add a character" {
@@ -264,6 +264,79 @@ test "among the later letters, any match from the start comes first, and then sh
   var session = opened(catalog)
   expect session.press(catalog, "4").picture()
     == "[ㄱ] 코아아가 까치 코코아 까아아코 아코 아까 아코까"
+}
+
+// ## Going back to typing
+
+// The last reply to these requests: its error or else its mode, its text with what's unfinished in
+// brackets at the cursor, and its matches.
+fn outcome(requests: Str) -> Text {
+  var session = Session.new()
+  reply = session.ask(sample(), requests.split(',').map(line => line.trim()))
+  expect reply.mode == "choose" or (reply.highlight is none and reply.skipped is none)
+
+  chars = reply.settled.char_list()
+  before = Text.from_chars(chars[..reply.cursor])
+  after = Text.from_chars(chars[reply.cursor..])
+  text = "{before}[{reply.unfinished}]{after}"
+  "{reply.error else reply.mode}: {text} {reply.matches.join(" ")}".trim()
+}
+
+test "a letter goes back to typing, and starts a new syllable" {
+  expect outcome("open, type ㄱ, mode choose, down, type ㅈ") == "hangul: ㄱ[ㅈ] 가족"
+  expect outcome("open, type ㄱ, mode cursor, type ㅓ") == "hangul: ㄱ[ㅓ] 거미"
+}
+
+test "a press fills the gap at the cursor" {
+  var requests = "open 글, mode cursor, home"
+  for (digit, shown) in [(8, "ㅅ"), (8, "ㅎ"), (1, "히"), (2, "하"), (5, "한")] {
+    requests += ", press {digit}"
+    expect outcome(requests) == "hangul: [{shown}]글 한글"
+  }
+}
+
+test "a press goes back to Latin, by way of both other modes" {
+  expect outcome("open, mode latin, type c, mode cursor, mode choose, press 7") == "latin: c[p] CSI"
+  expect outcome("open, mode latin, type c, mode choose, mode cursor, press 1") == "latin: c1[]"
+}
+
+test "a press doesn't continue the letter whose list was kept" {
+  expect outcome("open, press 4, mode choose")
+    == "choose: ㄱ[] 개그 거미 고래 가족 국가 권투 꽃길 한글 코난"
+  expect outcome("open, press 4, mode choose, press 4") == "hangul: ㄱ[ㄱ] 개그 국가"
+  expect outcome("open, press 4, press 2, mode choose, press 1")
+    == "hangul: ㄱㆍ[ㅣ] 꽃길 개그 가족 국가"
+}
+
+test "a space goes back to typing, but in `cursor`, Backspace and `next` don't" {
+  spaced = "open 한글, mode cursor, left, space"
+  expect outcome(spaced) == "hangul: 한 []글 한글"
+  expect outcome("{spaced}, mode cursor, backspace") == "cursor: 한[]글 한글"
+  expect outcome("{spaced}, mode cursor, backspace, next") == "wrong_mode: 한[]글 한글"
+}
+
+test "after `select` or `open`, the typing mode is Hangul" {
+  choosing = "open, mode latin, type b, mode choose"
+  expect outcome("{choosing}, select") == "hangul: BTS[] BTS"
+  expect outcome("{choosing}, {each("select", "open BTS")}, mode cursor, press 4")
+    == "hangul: BTS[ㄱ]"
+}
+
+test "a key that's refused doesn't go back to typing, or lose the list or the highlight" {
+  start = "가".repeat(499)
+  catalog = Catalog.parse("{start}고\n{start}코")
+  var session = opened(catalog, "open {start}")
+  _ = session.press(catalog, "4")
+  shown = session.ask(catalog, each(["mode choose", "down"], ["mode cursor", "left"]))
+  expect shown.mode == "cursor" or shown.highlight == 1
+
+  for line in ["type a", "type 漢", "press *"] {
+    expect session.ask(catalog, [line]) == Reply { ..shown, error: "bad_key" }
+  }
+
+  for line in ["type ㅗ", "space", "press 4"] {
+    expect session.ask(catalog, [line]) == Reply { ..shown, error: "field_full" }
+  }
 }
 
 // ## A plain version of the field
@@ -290,6 +363,7 @@ fn plain_block(letters: [Char]) -> Char? {
 
 type PlainField {
   mode: Text = "hangul",
+  earlier_modes: List<Text> = [],
   text: List<Char> = [],
   cursor: Int = 0,
   letters: List<Char> = [],
@@ -392,17 +466,37 @@ fn PlainField.backspace(edit self) {
   }
 }
 
+fn PlainField.go_back(edit self) {
+  last = @earlier_modes.last_where(mode => mode == "hangul" or mode == "latin")
+  @run("mode {last else panic("a field starts in Hangul")}")
+}
+
+fn PlainField.has_more_than(self, other: PlainField) -> Bool {
+  @shown_with(@open_keys()).size > other.shown_with(other.open_keys()).size
+}
+
 fn PlainField.run(edit self, line: Str) {
   match (@mode[..], line.words().list()) {
     (_, ["mode", mode]) => if mode != @mode {
       @kept = if mode == "choose" { @searches() } else { [] }
       @close()
       @settle(@letters.size)
+      @earlier_modes.push(@mode)
       @mode = mode
+    }
+    ("cursor" | "choose", ["type" | "space" | "press", ..]) => {
+      var typing = copy self
+      typing.go_back()
+      typing.run(line)
+      if typing.has_more_than(self) { self = typing }  // A refused key changes nothing.
     }
     ("hangul" | "latin", ["type", key]) if key == "1" or (key == "a") == (@mode == "latin") => {
       @close()
       @type_keys(key)
+    }
+    ("hangul" | "latin", ["space"]) => {
+      @close()
+      @type_keys(" ")
     }
     ("hangul" | "latin", ["press", digit]) => @press(digit)
     ("hangul" | "latin", ["next"]) => @close()
@@ -468,7 +562,7 @@ fn PlainField.expect_reply(self, reply: Reply, catalog: Catalog) {
 }
 
 const plain_commands: List<Text> = "ㄱㄹㅅㅂㅎㄸㅏㅗㅣㅡ1a".char_list().map(key => "type {key}") + [
-  "backspace", "left", "right", "home", "end", "down",
+  "space", "backspace", "left", "right", "home", "end", "down",
   "mode hangul", "mode hangul", "mode hangul", "mode latin", "mode cursor", "mode choose",
 ]
 
