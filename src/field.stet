@@ -223,11 +223,10 @@ pub spec fn Field.has_erased(self, was: Field) -> Bool {
   @before == was.before and spelled(@up_to_cursor()) == keys[..max(keys.size - 1, 0)]
 }
 
-pub fn Field.backspace(edit self) fails Refusal {
-  claim if old @mode is :choose { fails :wrong_mode } else { succeeds and @has_erased(old self) }
-  claim if fails { identical(self, old self) }
+pub fn Field.backspace(edit self) {
+  claim @has_erased(if old @mode is :choose { (old self).resumed() } else { old self })
 
-  if @mode is :choose { fail Refusal.wrong_mode }
+  if @mode is :choose { @set_mode(@typing_mode) }
   if @open is some(open) and not open.letter.is_pair() { return @remove_open_letter() }
   @open = none
   if @unfinished is some(block) {

@@ -118,11 +118,10 @@ spec fn refusal_for(request: Request, open_field: Field?, catalog: Catalog) -> R
   if request is :open(text) { return unfitness(text) }
   field = open_field else return :not_open
   match request {
-    :open(_) | :close | :set_mode(_) => none
+    :open(_) | :close | :backspace | :set_mode(_) => none
     :type_key(key) => field.resumed().key_refusal(key)
     :press(digit) => field.resumed().press_refusal(digit)
     :next => if field.mode is :cursor | :choose { :wrong_mode } else { none }
-    :backspace => if field.mode is :choose { :wrong_mode } else { none }
     :move_cursor(_) => if field.mode is :cursor { none } else { :wrong_mode }
     :move_highlight(_) => if field.mode is :choose { none } else { :wrong_mode }
     :select => {
@@ -149,7 +148,7 @@ spec fn is_carried_out(
     :type_key(key) => now.has_typed(was.resumed(), key)
     :press(digit) => now.has_pressed(was.resumed(), digit)
     :next => now.has_closed_letter(was)
-    :backspace => now.has_erased(was)
+    :backspace => now.has_erased(if was.mode is :choose { was.resumed() } else { was })
     :set_mode(mode) => now.has_switched(was, mode)
     :move_cursor(move) => now.has_moved(was, move)
     :move_highlight(direction) => now.has_stepped(was, direction, catalog.matches(was).size)

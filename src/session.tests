@@ -60,12 +60,12 @@ test "with no matches, there's nothing to highlight or to choose" {
   expect reply.error == "no_match" and reply.settled == "가" and reply.highlight is none
 }
 
-test "choosing and editing don't mix" {
+test "a title is only chosen in `choose`, and the cursor isn't moved there" {
   catalog = episodes(3)
   var session = Session.new()
   expect session.ask(catalog, ["open 뉴", "select"]).error == "wrong_mode"
   expect session.ask(catalog, ["down"]).error == "wrong_mode"
-  expect session.ask(catalog, ["mode choose", "backspace"]).error == "wrong_mode"
+  expect session.ask(catalog, ["mode choose", "left"]).error == "wrong_mode"
   expect session.ask(catalog, ["type a"]).error == "bad_key"
   expect session.ask(catalog, ["close"]).settled == "뉴"
 }
@@ -308,6 +308,18 @@ test "a press doesn't continue the letter whose list was kept" {
     == "hangul: ㄱㆍ[ㅣ] 꽃길 개그 가족 국가"
 }
 
+test "Backspace goes back to typing from `choose`, and removes a whole character" {
+  choosing = "open, type ㅎ, type ㅏ, type ㄴ, type ㄱ, type ㅗ, mode choose"
+  expect outcome(choosing) == "choose: 한고[]"
+  expect outcome("{choosing}, backspace") == "hangul: 한[] 한글"
+  expect outcome("open c, mode latin, press 7, mode choose, backspace") == "latin: c[] CSI"
+}
+
+test "Backspace goes back to typing even with nothing to remove" {
+  expect outcome("open 가, mode cursor, home, mode choose, down, backspace")
+    == "hangul: []가 가족 국가"
+}
+
 test "a space goes back to typing, but in `cursor`, Backspace and `next` don't" {
   spaced = "open 한글, mode cursor, left, space"
   expect outcome(spaced) == "hangul: 한 []글 한글"
@@ -501,6 +513,10 @@ fn PlainField.run(edit self, line: Str) {
     ("hangul" | "latin", ["press", digit]) => @press(digit)
     ("hangul" | "latin", ["next"]) => @close()
     ("hangul" | "latin" | "cursor", ["backspace"]) => @backspace()
+    ("choose", ["backspace"]) => {
+      @go_back()
+      @backspace()
+    }
     ("cursor", ["left"]) => @cursor = max(@cursor - 1, 0)
     ("cursor", ["right"]) => @cursor = min(@cursor + 1, @text.size)
     ("cursor", ["home"]) => @cursor = 0
