@@ -55,6 +55,19 @@ fn check_number_pad(port: net.Port, longest: Str) {
   if last_reply(app, 5).matches != [longest] { panic("the longest title was lost") }
 }
 
+fn check_going_back(port: net.Port, longest: Str) {
+  app = net.connect("127.0.0.1", port)
+  app.add("open {longest}\nmode choose\nbackspace\nmode cursor\nhome\npress 7\n".bytes)
+  filled = last_reply(app, 6)
+  if filled.settled != "뷁".repeat(499) or filled.matches != [longest] {
+    panic("the longest title was lost on going back to typing")
+  }
+
+  // That press filled the field, so the space is refused, and the choice goes on.
+  app.add("mode choose\nspace\nselect\n".bytes)
+  if last_reply(app, 3).chosen != longest { panic("a refused key ended the choice") }
+}
+
 fn main() {
   program = Env.get("PROGRAM") else panic("PROGRAM isn't set")
   port = settings.port("PORT") else panic("PORT isn't set")
@@ -70,5 +83,6 @@ fn main() {
   check_many_apps(port)
   check_extremes(port, longest)
   check_number_pad(port, longest)
+  check_going_back(port, longest)
   if exec.stop(server, :term, 10s) is not :exited(0) { panic("the server didn't stop cleanly") }
 }
