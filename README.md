@@ -31,15 +31,21 @@ connection has one field at a time, which holds up to 500 characters.
 |-|-|-|
 | `open`, `open TEXT` | any | Starts a new field in `hangul` mode, with the cursor at its end |
 | `mode NAME` | any | Changes to `hangul`, `latin`, `cursor` or `choose`, and settles the unfinished syllable |
-| `type KEY` | hangul, latin | Types one of the mode's letters, a digit or an ASCII punctuation mark |
-| `press D` | hangul, latin | Presses a digit, 0 to 9, on the number pad |
+| `type KEY` | any | Types one of the typing mode's letters, a digit or an ASCII punctuation mark |
+| `press D` | any | Presses a digit, 0 to 9, on the number pad |
 | `next` | hangul, latin | Closes the number pad's open letter, if there is one |
-| `space` | hangul, latin | Types a space |
-| `backspace` | all but choose | Removes the open letter, or else the unfinished syllable's last, or else the character before the cursor |
+| `space` | any | Types a space |
+| `backspace` | any | Removes the open letter, or else the unfinished syllable's last, or else the character before the cursor |
 | `left`, `right`, `home`, `end` | cursor | Moves the cursor |
 | `up`, `down` | choose | Moves the highlight, and turns the page when it has to |
 | `select` | choose | Replaces the text with the highlighted title, and goes back to `hangul` |
 | `close` | any | Settles the text, gives it one last time, and closes the field but not the connection |
+
+A field's *typing mode* is whichever of `hangul` and `latin` it was last in, so it's `hangul` after
+`open` or `select`. In `cursor` and `choose`, `type`, `space` and `press` first change to it, as
+`mode` would. So does `backspace` in `choose`, but not in `cursor`. There's one reply, for both steps.
+What was settled stays settled, so a letter starts a new syllable, a press starts a new letter, and
+Backspace removes a whole character. A key that's refused doesn't change the mode.
 
 The Latin letters are `a` to `z` and `A` to `Z`. The Hangul letters are the 33 of the two-set
 keyboard, from U+3131 to U+3163. Pairs such as ㅘ and ㄺ are typed as two letters.
@@ -58,11 +64,11 @@ keyboard, from U+3131 to U+3163. Pairs such as ㅘ and ㄺ are typed as two lett
 | `chosen` | Only after `select`: the title, as the catalog has it |
 | `error` | Only if the request was refused. The rest of the reply shows the unchanged field |
 
-The errors are `not_open`, `wrong_mode`, `bad_key` (which this mode can't type or press), `bad_text`
-(a control character after `open`), `field_full` and `no_match`. Two more close the connection:
-`bad_request`, for a line that isn't a command or is over 8,192 bytes, and `busy`, when the server
-is full. A connection that's silent for 30 minutes is closed too. To carry on after that or a
-restart, send `open` with the last text.
+The errors are `not_open`, `wrong_mode`, `bad_key` (which the typing mode can't type or press),
+`bad_text` (a control character after `open`), `field_full` and `no_match`. Two more close the
+connection: `bad_request`, for a line that isn't a command or is over 8,192 bytes, and `busy`, when
+the server is full. A connection that's silent for 30 minutes is closed too. To carry on after that
+or a restart, send `open` with the last text.
 
 ## The number pad
 
@@ -122,6 +128,12 @@ every title.
 - Backspace leaves what was there before the open letter, or of ㅝ and ㅞ, that and a typed ㅜ.
 - A title is among the matches if the letter that's shown is right, or if the open letter's presses
   begin one that would be.
+
+**Going back to typing**
+- A key that goes back does just what changing to the typing mode and then sending it would, unless
+  it's refused. One that's typed or pressed goes in once, at the cursor.
+- The typing mode is the alphabet that the field was last in. Only `mode hangul`, `mode latin`, `open`
+  and `select` change it.
 
 **Searching**
 - Every title in the catalog's text is loaded, once, and nothing else is. That text is only refused
