@@ -125,26 +125,29 @@ every title.
 - A press continues the open letter or starts another, as the layout says. The text is then what
   typing that letter's keys would make, and `next` closes the letter without changing that text.
 - A press never changes or takes back settled text.
-- Backspace leaves what was there before the open letter, or of ㅝ and ㅞ, that and a typed ㅜ.
-- A title is among the matches if the letter that's shown is right, or if the open letter's presses
-  begin one that would be.
+- Backspace removes the whole open letter, and brings back what was there before it. Of ㅝ and ㅞ,
+  it leaves the ㅜ.
+- A title that's being pressed correctly is among the matches, even halfway through a letter.
 
 **Going back to typing**
-- A key that goes back does just what changing to the typing mode and then sending it would, unless
-  it's refused. One that's typed or pressed goes in once, at the cursor.
+- Unless it's refused, a key that goes back to typing does the same as `mode` followed by that key.
+  What it types goes in once, at the cursor.
 - The typing mode is the alphabet that the field was last in. Only `mode hangul`, `mode latin`, `open`
   and `select` change it.
 
 **Searching**
 - Every title in the catalog's text is loaded, once, and nothing else is. That text is only refused
   for a title that's too long or has a control character.
-- A title that's being typed correctly is among the matches. It may be typed from any of its
-  characters, with any syllables as just their initials, whichever syllables the keys are attached
-  to, and wherever the cursor is. The two sides of the cursor may also be separate pieces of it.
-  Open dots, and the list that's kept from them, only find the vowels that they can become.
-- The matches are exactly the titles whose keys match, each once. Those that match from their start
-  come first, and then those with fewer letters. With a letter open, or kept for choosing, that's so
-  of each of the two groups.
+- A title that's being typed correctly is among the matches, though maybe not on the first page. It
+  may be typed from any of its characters, with any syllables as just their initials, and with a
+  consonant still attached to the previous syllable. The cursor may be anywhere. While the number
+  pad shows dots, they have to be the start of the title's next vowel.
+- The matches are exactly the titles that match the text, each once. With the cursor inside the
+  text, a title also matches if it has each side somewhere, in either order.
+- Titles that match from their start come first, and then those with fewer letters. Only the text
+  before the cursor counts for "from their start", so moving the cursor can reorder the list.
+- While a letter is open, the titles that match it as it's shown come before those that match what
+  it can become. Each group is in the order above, and `mode choose` keeps that list.
 
 **Requests and replies**
 - A line is read as a request if, and only if, it's that request's line in the table above.
@@ -158,7 +161,8 @@ every title.
   can't reach another app's field.
 
 The proofs suppose that there's enough memory. They stop at the calls that read and send a line, and
-at the text that was read from the catalog's file.
+at the text that was read from the catalog's file. They don't say how long a search takes, and one
+that takes over 10 seconds closes its connection with no reply.
 
 ## What's only tested
 
@@ -171,8 +175,9 @@ The proofs take these as given, so a mistake in one would leave them true:
 - The numbers 500 and 8,192, and the names of the modes, moves, errors and a reply's members.
 
 Nothing is proved about these:
-- That titles with equally many letters keep the catalog's order, and that one that's typed from its
-  start never moves down the list.
+- That titles with equally many letters keep the catalog's order.
+- That a title never moves down the list while it's typed from its start with `type`. On the number
+  pad, it can move down halfway through a letter.
 - Starting up, reading the catalog's file, and the messages about a bad one.
 - The connection: that each has a field of its own from one line to the next, the `busy` reply, the
   time limits and shutting down.
