@@ -44,3 +44,43 @@ titles.txt.
 8. **Should the pad finish any 500th character?** NOTES.md says that dots can prevent it, but so can a
    consonant. After 499 가, the presses 0 1 2 5 show 안, and 8 is `field_full`, since 않 passes through
    안ㅅ. `type ㅎ` does make 않.
+
+## 2027-01-07, at 096763e
+
+**No bug was found.** The code is the same as at the review above, so this one looked elsewhere.
+
+### What was tried
+All of it was on the built server, over TCP.
+- 2,793 titles that together have all 11,172 syllables, in about 400,000 requests that mixed `type`
+  and `press`. Each was entered whole, by initials, into a gap, and with trips to `cursor` and
+  `choose`, with wrong presses taken back. The title was listed after every right key, and no letter
+  was lost.
+- Every code point after `open`, and 40,000 mixes of marks and conjoining letters, against Python's
+  NFC. A catalog with a title for each of about 144,000 characters, and accented Latin in both cases.
+- With 100,000 titles: `down` through all 2,915 matches of one search, ties included, and 150 titles
+  typed from their start, none of which moved down. 3,000 apps at once each got their own field.
+- Apps that half-close or vanish with requests queued, a bad line among 20,000 good ones, a server
+  paused for 15 s, and one that's full on four cores. Memory stayed level over 20,000 connections
+  and 270,000 requests on one.
+- The 60-second and 30-minute limits, on the real clock. An open letter outlasted a 29-minute pause.
+- Port 0, IPv6 and a host name. A catalog that's a pipe, a folder, one 39 MB line, or has CR endings.
+
+### For the owner to decide
+These follow from the notes or look deliberate, but could hurt a viewer or an app.
+
+9. **Should a ㅣ or ㅡ that's used as punctuation have to be typed?** Korean titles often have these
+   vowels for a bar or a dash. 뉴스속보, ㄴㅅㅅㅂ and 뉴스|속보 (with an ASCII bar) don't find 뉴스ㅣ속보,
+   and 무한도전 특집 doesn't find 무한도전ㅡ특집. With an ASCII bar in the title, it's found.
+   This also makes question 7 less remote. With 100,000 titles `세상 이야기ㅣN회 우리 동네 사람들의 하루`,
+   `open` with one of them took 0.5 s, where README.md gives 8 to 20 ms. With 이야기 and 497 ㅋ, it
+   took 3 s, and with 497 뷁 the connection was reset after 10 s.
+10. **Should dots that were closed by `next` or `mode` stay in the text?** With titles.txt,
+    `open 오징`, 0, 2 finds 오징어 게임. If the app's timer now sends `next`, or the viewer looks at the
+    list, the 1 that would have made 어 leaves 오징ㅇㆍㅣ, with no matches. `close` also hands the app
+    any dots, as in 오징ㅇㆍ.
+11. **Should a title be found while a syllable that spans the cursor is retyped?** `open 뭏ㄴ도전` is
+    무한도전 with its ㅏ missed. After `mode cursor`, `home`, `right`, `backspace`, typing ㅁ, ㅜ and ㅎ
+    gives no matches. Only the last key, ㅏ, finds it, and `close` then gives 무하ㄴ도전.
+12. **Should U+2028 and U+2029 be escaped in a reply?** They're accepted in a title and after `open`,
+    and are sent as they are. That's valid JSON, but an app that splits at every Unicode line ending,
+    as Python's `str.splitlines` does, would see one reply as two lines.
