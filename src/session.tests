@@ -270,9 +270,9 @@ test "among the later letters, any match from the start comes first, and then sh
 
 // The last reply to these requests: its error or else its mode, its text with what's unfinished in
 // brackets at the cursor, and its matches.
-fn outcome(requests: Str) -> Text {
+fn outcome(requests: Str, catalog: Catalog = sample()) -> Text {
   var session = Session.new()
-  reply = session.ask(sample(), requests.split(',').map(line => line.trim()))
+  reply = session.ask(catalog, requests.split(',').map(line => line.trim()))
   expect reply.mode == "choose" or (reply.highlight is none and reply.skipped is none)
 
   chars = reply.settled.char_list()
@@ -349,6 +349,32 @@ test "a key that's refused doesn't go back to typing, or lose the list or the hi
   for line in ["type ㅗ", "space", "press 4"] {
     expect session.ask(catalog, [line]) == Reply { ..shown, error: "field_full" }
   }
+}
+
+// ## Pausing on the number pad
+
+fn programs() -> Catalog {
+  Catalog.parse(
+    "뉴스ㅣ속보\n무한도전ㅡ특집\nㅣ속보ㅣ오늘 날씨\n긴급 속보\n뉴ㅠ가\n오징어 게임\n고래"
+  )
+}
+
+test "`next` leaves dots open, but `close` doesn't" {
+  catalog = programs()
+  var session = opened(catalog, "open 오징")
+  halfway = session.press(catalog, "02")
+  expect halfway.picture() == "오징[ㅇㆍ] 오징어 게임"
+  expect session.ask(catalog, ["next"]) == halfway
+
+  var closing = copy session
+  expect closing.ask(catalog, ["close"]).settled == "오징ㅇㆍ"
+  expect session.press(catalog, "1").picture() == "오징[어] 오징어 게임"
+}
+
+test "a vowel can be paused after each dot, but not after ㅣ" {
+  expect outcome("open, press 4, press 2, next, press 2, next, press 3", programs())
+    == "hangul: [교]"
+  expect outcome("open, press 4, press 1, next, press 2", programs()) == "hangul: 기[ㆍ]"
 }
 
 // ## A plain version of the field
