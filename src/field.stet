@@ -360,8 +360,10 @@ fn Field.remove_open_letter(edit self) {
   @unfinished = open.unfinished
 }
 
-// Whether this is `was` with no letter open, and the same text.
+// Whether this is `was` with no letter open, and the same text. Dots aren't a letter yet, so they
+// stay as they were.
 pub spec fn Field.has_closed_letter(self, was: Field) -> Bool {
+  if was.open is some(open) and open.letter.is_dots() { return self == was }
   @open is none
     and @mode == was.mode
     and @before == was.before

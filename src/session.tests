@@ -377,6 +377,19 @@ test "a vowel can be paused after each dot, but not after ㅣ" {
   expect outcome("open, press 4, press 1, next, press 2", programs()) == "hangul: 기[ㆍ]"
 }
 
+test "no reply depends on whether the viewer paused while dots were showing" (seed: u64) {
+  catalog = sample()
+  var rng = random.new(seed), steady = opened(catalog), pausing = opened(catalog)
+  for _ in 0..60 {
+    line = rng.choice(pad_commands) else panic("no commands")
+    reply = steady.ask(catalog, [line])
+    expect pausing.ask(catalog, [line]) == reply
+    if reply.unfinished.ends_with("ㆍ") {
+      expect pausing.ask(catalog, ["next"]) == Reply { ..reply, error: none }
+    }
+  }
+}
+
 // ## A plain version of the field
 
 const initials = "ㄱㄲㄴㄷㄸㄹㅁㅂㅃㅅㅆㅇㅈㅉㅊㅋㅌㅍㅎ"
@@ -537,7 +550,7 @@ fn PlainField.run(edit self, line: Str) {
       @type_keys(" ")
     }
     ("hangul" | "latin", ["press", digit]) => @press(digit)
-    ("hangul" | "latin", ["next"]) => @close()
+    ("hangul" | "latin", ["next"]) => if not @open_keys().contains("ㆍ") { @close() }
     ("hangul" | "latin" | "cursor", ["backspace"]) => @backspace()
     ("choose", ["backspace"]) => {
       @go_back()
