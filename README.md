@@ -33,7 +33,7 @@ connection has one field at a time, which holds up to 500 characters.
 | `mode NAME` | any | Changes to `hangul`, `latin`, `cursor` or `choose`, and settles the unfinished syllable |
 | `type KEY` | any | Types one of the typing mode's letters, a digit or an ASCII punctuation mark |
 | `press D` | any | Presses a digit, 0 to 9, on the number pad |
-| `next` | hangul, latin | Closes the number pad's open letter, if there is one |
+| `next` | hangul, latin | Closes the number pad's open letter, if there is one. Dots stay open |
 | `space` | any | Types a space |
 | `backspace` | any | Removes the open letter, or else the unfinished syllable's last, or else the character before the cursor |
 | `left`, `right`, `home`, `end` | cursor | Moves the cursor |
@@ -89,6 +89,9 @@ The letter that's being pressed, or its dots, is *open*. It's shown as if `type`
 settles nothing until it's closed.
 - A press that doesn't continue it closes it and starts another, and `next` only closes it. There's
   no timer, so an app that wants one sends `next`.
+- With dots open, `next` changes nothing, and isn't an error. But it closes any whole letter, since a
+  pause after ㅣ can't be told from its end: 1, `next`, 2 gives ㅣ and a dot, and not ㅏ. So **only
+  time the consonant and Latin keys.**
 - Closing it leaves the field as `type` would have. Closed dots settle the syllable and stay in the
   text, where searches ignore them.
 - Backspace removes all of it, except that ㅝ and ㅞ leave a closed ㅜ.
@@ -124,6 +127,7 @@ every title.
 **The number pad**
 - A press continues the open letter or starts another, as the layout says. The text is then what
   typing that letter's keys would make, and `next` closes the letter without changing that text.
+  With dots open, `next` changes nothing at all.
 - A press never changes or takes back settled text.
 - Backspace removes the whole open letter, and brings back what was there before it. Of ㅝ and ㅞ,
   it leaves the ㅜ.

@@ -381,7 +381,7 @@ pub fn Field.close_letter(edit self) fails Refusal {
   claim if fails { identical(self, old self) }
 
   if @mode.alphabet() is none { fail Refusal.wrong_mode }
-  @open = none
+  if @open is some(open) and not open.letter.is_dots() { @open = none }
 }
 
 // ## Modes and the cursor

@@ -177,7 +177,8 @@ test pressed {
   :hangul, "422"       => "[ㄱㆍㆍ]"
   :hangul, "422<"      => "[ㄱ]"
   :hangul, "4222"      => "ㄱㆍㆍ[ㆍ]"
-  :hangul, "422,<"     => "ㄱㆍ[]"
+  :hangul, "422,<"     => "[ㄱ]"
+  :hangul, "4225<<"    => "ㄱㆍ[]"
   :hangul, "425<"      => "ㄱㆍ[]"
   :latin, "2227777"    => "c[s]"
   :latin, "22277771"   => "cs1[]"

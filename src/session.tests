@@ -374,7 +374,7 @@ test "`next` leaves dots open, but `close` doesn't" {
 test "a vowel can be paused after each dot, but not after ㅣ" {
   expect outcome("open, press 4, press 2, next, press 2, next, press 3", programs())
     == "hangul: [교]"
-  expect outcome("open, press 4, press 1, next, press 2", programs()) == "hangul: 기[ㆍ]"
+  expect outcome("open, press 4, press 1, next, press 2", programs()) == "hangul: [기ㆍ]"
 }
 
 test "no reply depends on whether the viewer paused while dots were showing" (seed: u64) {
