@@ -70,6 +70,19 @@ test "a title is only chosen in `choose`, and the cursor isn't moved there" {
   expect session.ask(catalog, ["close"]).settled == "뉴"
 }
 
+test "invisible marks at a line's ends make no repeated or blank title" {
+  catalog = Catalog.parse(
+    "\u{feff}무한도전\n런닝맨\n\u{feff}무한도전\n\u{200b}\n \u{3164}\n\u{2060} 런닝맨\u{200b}\n"
+      + "\u{feff}도깨비\n대\u{200b}장금"
+  )
+  var session = Session.new()
+  all = session.ask(catalog, ["open"])
+  expect all.matches == ["도깨비", "대\u{200b}장금", "런닝맨", "무한도전"] and all.total == 4
+
+  chosen = session.ask(catalog, ["open 도깨", "mode choose", "select"])
+  expect chosen.chosen == "도깨비" and chosen.cursor == 3
+}
+
 // ## Typing a title
 
 test "a title with a lone vowel stays among the matches while its initials are typed" {
