@@ -8,6 +8,42 @@ fn found(titles: Str, typed: Str) -> List<Text> { Catalog.parse(titles).found(Fi
 expect found("\u{feff}가\r\n\n  나 \n가\n\u{1100}\u{1161}\n다", "") == ["가", "나", "다"]
 expect found("", "가").is_empty()
 
+table Blank | text: Str {
+  space     | " "
+  tab       | "\t"
+  wide      | "\u{3000}"
+  order     | "\u{feff}"
+  zero      | "\u{200b}"
+  joiner    | "\u{2060}"
+  filler    | "\u{3164}"
+}
+
+table Name | text: Str {
+  empty    | ""
+  plain    | "가나"
+  order    | "가\u{feff}나"
+  mixed    | "가\u{200b} \u{2060}\u{3164}나"
+  longest  | "다"
+}
+
+data Line { before: List<Blank>, name: Name, after: List<Blank> }
+
+test "whatever space and marks are around its titles, a catalog lists the same ones" (
+  lines: List<Line>,
+) {
+  var text = "", titles = List<Text>()
+  for line in lines {
+    title = line.name.text.repeat(if line.name is :longest { 500 } else { 1 })
+    for blank in line.before { text.add(blank.text) }
+    text.add(title)
+    for blank in line.after { text.add(blank.text) }
+    text.add("\n")
+    if not title.is_empty() { titles.push_unique(title) }
+  }
+
+  expect found(text, "").sorted() == titles.sorted()
+}
+
 // A decomposed title is found, and is given back as it was written.
 expect found("\u{1112}\u{1161}\u{11ab}", "하") == ["\u{1112}\u{1161}\u{11ab}"]
 
