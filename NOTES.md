@@ -23,6 +23,8 @@
 11. The key that takes me back to typing goes in once, at the cursor.
 12. I come back to the alphabet that I was last in, however often I've gone between `cursor` and
     `choose`.
+13. The list never has a title twice, or a blank one, because of U+FEFF, U+200B, U+2060 or U+3164 at
+    a line's ends.
 
 ## Other rules
 - `type` takes the 33 letters of the two-set (dubeolsik) keyboard, and `press` is Cheonjiin.
@@ -61,6 +63,6 @@
 - The text that `open` or `select` puts in a field is converted to NFC.
 - A line that stops partway for 60 seconds closes the connection, with no reply.
 - On a full server, a connection that hasn't sent a first line may lose its place to a new one.
-- The catalog's blank lines, repeated titles, byte-order mark and space around a title are dropped.
+- The catalog's blank lines and repeated titles are dropped, once each line's ends are trimmed.
 - The server exits with 1 if the catalog can't be read, isn't UTF-8, or has a title with a control
   character or over 500 characters.

@@ -10,7 +10,11 @@ reply has the settled text, the unfinished syllable and the program titles that 
     tmp/main --listen 127.0.0.1:9000 --catalog titles.txt
 
 The catalog is a UTF-8 file with a title on each line, and is read once, at the start. titles.txt is
-a small sample. There's no sign-in or encryption, so listen only where your apps are.
+a small sample. Space at either end of a line is dropped, and so are four invisible marks there, in
+any mixture with it: U+FEFF (the byte-order mark), U+200B, U+2060 and U+3164. Inside a title they
+stay.
+
+There's no sign-in or encryption, so listen only where your apps are.
 
 In another terminal, this sends four requests and prints the replies:
 
@@ -175,6 +179,7 @@ The proofs take these as given, so a mistake in one would leave them true:
 - The number pad's layout: which presses make each letter, when a key starts over, and that only the
   letters that an open one can still become are searched for. Every letter's presses are tested.
 - Which keys each mode accepts, on every character.
+- What's dropped from the ends of a catalog's line, on drawn mixtures of space and the four marks.
 - Which characters a search ignores or simplifies, such as spaces, accents and capitals.
 - The numbers 500 and 8,192, and the names of the modes, moves, errors and a reply's members.
 

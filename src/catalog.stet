@@ -41,37 +41,46 @@ spec fn has_title(titles: [Title], text: Str) -> Bool {
   any title in titles { composed(title.text) == composed(text) }
 }
 
-// Reads a title from each line, and skips a byte-order mark, blank lines and repeats.
+// The line without the space around it, or any byte-order mark, zero-width space, word joiner or
+// Hangul filler that's there.
+fn trimmed(line: Str) -> Str {
+  unicode.trim_where(
+    line,
+    char => char.is_space() or char is '\u{feff}' | '\u{200b}' | '\u{2060}' | '\u{3164}',
+  )
+}
+
+// Reads a title from each line, and skips blank lines and repeats.
 pub fn Catalog.parse(text: Str) -> Catalog fails UnfitTitle {
-  spec listed = text.trim_prefix("\u{feff}").lines()
+  spec listed = text.lines()
 
   // Every title in the file is loaded, and nothing else is.
   claim if succeeds {
     every line in listed {
-      unicode.trim(line).is_empty() or has_title(result.titles, unicode.trim(line))
+      trimmed(line).is_empty() or has_title(result.titles, trimmed(line))
     }
   }
 
   claim if succeeds {
     every title in result.titles {
-      not title.text.is_empty() and listed.any(line => unicode.trim(line) == title.text)
+      not title.text.is_empty() and listed.any(line => trimmed(line) == title.text)
     }
   }
 
   // A file is only refused for a line that doesn't fit in a field.
-  claim succeeds == every line in listed { unfitness(unicode.trim(line)) is none }
+  claim succeeds == every line in listed { unfitness(trimmed(line)) is none }
 
   var titles = List<Title>(), seen = Set<Text>()
-  for index, line in text.trim_prefix("\u{feff}").lines() {
+  for index, line in text.lines() {
     invariant every done in listed[..index] {
-      unicode.trim(done).is_empty() or has_title(titles, unicode.trim(done))
+      trimmed(done).is_empty() or has_title(titles, trimmed(done))
     }
 
     invariant every key in seen { titles.any(each => composed(each.text) == key.char_list()) }
     invariant every each in titles { seen.has(Text.from_chars(composed(each.text))) }
     invariant has_no_repeats(titles)
 
-    title = unicode.trim(line)
+    title = trimmed(line)
     filled = Field.new(title) catch reason { fail UnfitTitle { line_number: index + 1, reason } }
     if title.is_empty() or not seen.add(filled.settled_text()) { continue }
     titles.push(Title { text: title, strokes: matching.strokes_of(filled.before) })

@@ -8,6 +8,9 @@ fn found(titles: Str, typed: Str) -> List<Text> { Catalog.parse(titles).found(Fi
 expect found("\u{feff}가\r\n\n  나 \n가\n\u{1100}\u{1161}\n다", "") == ["가", "나", "다"]
 expect found("", "가").is_empty()
 
+// Only four invisible marks are dropped. This one makes the heart an emoji.
+expect found("사랑\u{2764}\u{fe0f}", "") == ["사랑\u{2764}\u{fe0f}"]
+
 table Blank | text: Str {
   space     | " "
   tab       | "\t"
