@@ -6,11 +6,11 @@ import ./protocol { Reply }
 
 const titles = "무한도전\n무사\n정도전\n런닝맨\n"
 
-fn with_server(scenario: fn()) {
+fn with_server(catalog: Str = titles, scenario: fn()) {
   scenarios.run(
     main,
     settings: ["--listen", "127.0.0.1:8090", "--catalog", "titles.txt"],
-    files: [("titles.txt", titles)],
+    files: [("titles.txt", catalog)],
     scenario,
   )
 }
@@ -133,6 +133,22 @@ test "replies are written exactly as README.md shows them" with scenarios {
       `{"mode":"closed","settled":"\"\\","unfinished":"","cursor":2,` + everything,
       `{"error":"not_open","mode":"closed","settled":"","unfinished":"","cursor":0,"matches":[],`
         + `"total":0}`,
+    ]
+  })
+}
+
+test "line and paragraph separators are escaped wherever they are in a reply" with scenarios {
+  with_server("가\u{2028}나", () => {
+    written = write_bytes("tv", "open 가\u{2029}\nmode choose\nselect\n", 1s).bytes().utf8_lossy()
+    listed = `"matches":["가\u2028나"],"total":1`
+    expect written.lines() == [
+      `{"mode":"hangul","settled":"가\u2029","unfinished":"","cursor":2,` + listed + "}",
+      `{"mode":"choose","settled":"가\u2029","unfinished":"","cursor":2,`
+        + listed
+        + `,"skipped":0,"highlight":0}`,
+      `{"mode":"hangul","settled":"가\u2028나","unfinished":"","cursor":3,`
+        + listed
+        + `,"chosen":"가\u2028나"}`,
     ]
   })
 }
