@@ -1,3 +1,4 @@
+import json
 import random
 import ./hangul
 import ./matching
@@ -81,6 +82,23 @@ test "invisible marks at a line's ends make no repeated or blank title" {
 
   chosen = session.ask(catalog, ["open 도깨", "mode choose", "select"])
   expect chosen.chosen == "도깨비" and chosen.cursor == 3
+}
+
+// Everything that Unicode or Python takes for the end of a line.
+const line_endings = "\n\u{b}\u{c}\r\u{1c}\u{1d}\u{1e}\u{85}\u{2028}\u{2029}"
+
+test "a reply is one line to any app, and reads back unchanged, whatever text it has" {
+  pieces = "{line_endings}\\\"u가‧".char_list()
+  text = "가{each(pieces)}{each(pieces)}나"
+  catalog = Catalog.parse(text) catch _ { Catalog.parse("가나") }
+  var session = Session.new()
+  for request in ["open {text}", "press 4", "backspace", "mode choose", "left", "select", "close"] {
+    reply = session.ask(catalog, [request])
+    line = reply.line()
+    expect line.char_list().find_where(char => line_endings.contains("{char}"))
+      == line.char_count() - 1
+    expect json.decode<Reply>(line) == reply
+  }
 }
 
 // ## Typing a title
