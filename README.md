@@ -29,7 +29,8 @@ In another terminal, this sends four requests and prints the replies:
 ## The protocol
 
 A request is a line of UTF-8, which ends in LF or CR LF. Each gets one line of JSON, in order. A
-connection has one field at a time, which holds up to 500 characters.
+connection has one field at a time, which holds up to 500 characters. U+2028 and U+2029 are sent as
+`\u2028` and `\u2029`, so a reply is one line even to an app that splits at every Unicode line ending.
 
 | Request | Modes | What it does |
 |-|-|-|
@@ -162,7 +163,7 @@ every title.
 - Each request does what the table says, or is refused with the error that applies. A refused one
   changes nothing, and a field never holds over 500 characters.
 - A reply's mode, text, cursor, page, total and highlight are those of the field and its search, and
-  its JSON says just that. `select` gives the title that was highlighted.
+  its JSON says just that, before U+2028 and U+2029 are escaped. `select` gives the title that was highlighted.
 - Each line is carried out once, and its own reply is sent before the next is read. Only a line
   that's too long or isn't a command gets `bad_request`, and nothing is read after it.
 - Reading a line as a request and carrying it out never panics. Carrying it out always ends, and
@@ -181,6 +182,7 @@ The proofs take these as given, so a mistake in one would leave them true:
 - Which keys each mode accepts, on every character.
 - What's dropped from the ends of a catalog's line, on drawn mixtures of space and the four marks.
 - Which characters a search ignores or simplifies, such as spaces, accents and capitals.
+- That escaping U+2028 and U+2029 leaves a reply on one line, and its decoded text unchanged.
 - The numbers 500 and 8,192, and the names of the modes, moves, errors and a reply's members.
 
 Nothing is proved about these:

@@ -81,7 +81,15 @@ pub fn Reply.with_error(take self, refusal: Refusal) -> Reply {
 }
 
 pub fn Reply.line(self) -> Text {
-  claim result.ends_with("\n") and json.spells(result.bytes[..result.size - 1], self)
+  claim result.ends_with("\n") and any encoded: Text {
+    json.spells(encoded, self) and result.bytes[..result.size - 1] == escaped(encoded).bytes
+  }
 
-  "{json.encode(self)}\n"
+  "{escaped(json.encode(self))}\n"
+}
+
+// JSON allows the line and paragraph separators in a string, but some apps end a line at them.
+// Unicode's other line endings are control characters, which no title or field has.
+fn escaped(encoded: Str) -> Text {
+  encoded.replace("\u{2028}", `\u2028`).replace("\u{2029}", `\u2029`)
 }
