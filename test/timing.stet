@@ -1,0 +1,80 @@
+// Times searches on the built server. The checks are in one script so that they don't run side by
+// side, and slow each other down.
+import exec
+import io
+import json
+import net
+import settings
+import unix
+
+data Reply is json.Json { error: Text?, mode: Text, total: Int }
+
+fn read_reply(app: net.Conn) -> Reply {
+  var received = List<u8>()
+  while not received.has('\n') { received.extend(app.next() else panic("the server hung up")) }
+  json.decode<Reply>(received)
+}
+
+fn ask(app: net.Conn, request: Str) -> Reply {
+  app.add("{request}\n".bytes)
+  read_reply(app)
+}
+
+// Returns how long the last request takes.
+fn time_last(app: net.Conn, requests: [Text]) -> Duration {
+  for request in requests[..requests.size - 1] { _ = ask(app, request) }
+  began = Clock.monotonic()
+  _ = ask(app, requests[requests.size - 1])
+  Clock.monotonic() - began
+}
+
+// It has one core, so that every app shares it with the others.
+fn with_server<E>(titles: [Text], port: net.Port, check: fn() fails E) {
+  program = Env.get("PROGRAM") else panic("PROGRAM isn't set")
+  io.save("titles.txt", titles.join("\n"))
+  command = exec.any_program(program, ["--listen", "127.0.0.1:{port}", "--catalog", "titles.txt"])
+  start = exec.Start { output: :pipe, error: :inherit, cpus: [Process.cpus()[0]] }
+  :started(server) = exec.start(command, start) else panic("the server didn't start")
+  if Exec.stream(server, :output)?.next() is none { panic("the server didn't start") }
+
+  check()
+  if exec.stop(server, :term, 10s) is not :exited(0) { panic("the server didn't stop cleanly") }
+}
+
+// ## Titles with a lone vowel
+
+fn episode(name: Str, number: Int) -> Text { "{name}{number}회 우리 동네 사람들의 하루" }
+
+// Each search may take five times as long if the titles have the vowel in place of an ASCII bar.
+// The machine may be busy, so this compares the best of up to 50 tries.
+fn compare_with_bar(port: net.Port, name: Str, vowel: Char, count: Size, searches: [List<Text>]) {
+  with_server(List.filled_by(count, i => episode("{name}|", i)), port, () => {
+    with_server(List.filled_by(count, i => episode("{name}{vowel}", i)), port + 1, () => {
+      bar_app = net.connect("127.0.0.1", port)
+      vowel_app = net.connect("127.0.0.1", port + 1)
+      for search in searches {
+        with_vowel = search.map(request => request.replace("|", "{vowel}"))
+        var bar_time = forever, vowel_time = forever, tries = 0
+        while tries < 3 or vowel_time > bar_time * 5 {
+          if tries == 50 {
+            panic("{with_vowel} took {vowel_time}, and {bar_time} with a bar")
+          }
+
+          bar_time = min(bar_time, time_last(bar_app, search))
+          vowel_time = min(vowel_time, time_last(vowel_app, with_vowel))
+          tries += 1
+        }
+      }
+    })
+  })
+}
+
+fn check_lone_vowels(port: net.Port) {
+  whole = "open {episode("세상 이야기|", 777)}"
+  compare_with_bar(port, "세상 이야기", 'ㅣ', 100_000, [[whole], ["open 이야기{"뷁".repeat(497)}"]])
+}
+
+fn main() {
+  port = settings.port("PORT") else panic("PORT isn't set")
+  check_lone_vowels(port)
+}
