@@ -74,7 +74,23 @@ fn check_lone_vowels(port: net.Port) {
   compare_with_bar(port, "세상 이야기", 'ㅣ', 100_000, [[whole], ["open 이야기{"뷁".repeat(497)}"]])
 }
 
+// Whichever vowel it is, a lone one can be taken for that of the syllable before it, as in 규ㅠ.
+fn check_every_vowel(port: net.Port) {
+  for i, vowel in "ㅏㅐㅑㅒㅓㅔㅕㅖㅗㅘㅙㅚㅛㅜㅝㅞㅟㅠㅡㅢㅣ".char_list() {
+    name = "세상 이야{Char.of(u32(0xac00 + 28 * i)) else panic("not a syllable")}"
+    long = "open {name}|7{"뷁".repeat(400)}"
+    searches: List<List<Text>> = [
+      [long],
+      [long, "press 4"],
+      [long, "mode cursor", "home"],
+      [long, "mode cursor", "left"],
+    ]
+    compare_with_bar(port, name, vowel, 5000, searches)
+  }
+}
+
 fn main() {
   port = settings.port("PORT") else panic("PORT isn't set")
+  check_every_vowel(port)
   check_lone_vowels(port)
 }
