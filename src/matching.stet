@@ -120,7 +120,7 @@ pub fn matches_at(strokes: [Stroke], start: Size, keys: [Char]) -> Bool {
 
   claim result == is_match_at(strokes, start, keys)
 
-  match_directly(strokes, start, keys) else match_every_way(strokes, keys)[start]
+  match_directly(strokes, start, keys) else match_every_way(strokes, [start], keys)
 }
 
 // Whether the keys match from the start of any character of the title.
@@ -130,10 +130,8 @@ pub fn matches_anywhere(strokes: [Stroke], keys: [Char]) -> Bool {
   first = keys.first() else return true
   for at, stroke in strokes {
     if stroke.key != first or not stroke.is_initial { continue }
-    is_match = match_directly(strokes, at, keys) else {
-      matches = match_every_way(strokes, keys)
-      return any start in 0..strokes.size { strokes[start].is_initial and matches[start] }
-    }
+    is_match = match_directly(strokes, at, keys)
+      else return match_every_way(strokes, initials_where(strokes, key => key == first), keys)
 
     if is_match { return true }
   }
@@ -203,34 +201,69 @@ fn follow(strokes: [Stroke], start: Size, keys: [Char]) -> Trail {
   :reached(at)
 }
 
-// Returns whether the keys match from each stroke, and from the end. It works back from the last
-// key, since trying one reading after another would take exponential time on a title like
-// 난ㅏ난ㅏ….
-fn match_every_way(strokes: [Stroke], keys: [Char]) -> List<Bool> {
-  claim result.size == strokes.size + 1
-  claim every at in 0..=strokes.size { result[at] == is_match_at(strokes, at, keys) }
-
-  var matches = List.filled(strokes.size + 1, true)
-  for i, key in reverse keys {
-    // The list has the answers for the keys that are done.
-    invariant matches.size == strokes.size + 1
-      and every at in 0..=strokes.size { matches[at] == is_match_at(strokes, at, keys[i..]) }
-
-    put_key_first(edit matches, strokes, key)
-  }
-
-  matches
+spec fn is_match_at_any(strokes: [Stroke], places: [Size], keys: [Char]) -> Bool {
+  any at in places { is_match_at(strokes, at, keys) }
 }
 
-// Turns the answers for some keys into those for this key and then them. That can be done in place,
-// because each new answer only reads those for later strokes.
-inline fn put_key_first(edit matches: List<Bool>, strokes: [Stroke], key: Char) {
-  for at, stroke in strokes {
-    matches[at] = stroke.key == key
-      and (matches[at + 1] or (stroke.is_initial and matches[next_initial(strokes, at + 1)]))
+fn match_every_way(strokes: [Stroke], take starts: List<Size>, keys: [Char]) -> Bool {
+  claim result == is_match_at_any(strokes, starts, keys)
+
+  not follow_every_way(strokes, starts, keys).is_empty()
+}
+
+// Finds every place that the keys lead to from any of the starts. It follows all the readings
+// together, since trying one after another would take exponential time on a title like 난ㅏ난ㅏ….
+// It stops when none is left, so that keys which can't match cost nothing.
+fn follow_every_way(strokes: [Stroke], take starts: List<Size>, keys: [Char]) -> List<Size> {
+  claim every more: List<Char> {
+    is_match_at_any(strokes, starts, keys + more) == is_match_at_any(strokes, result, more)
   }
 
-  matches[strokes.size] = false
+  spec first = starts
+  var places = starts, next = List<Size>()
+  for i, key in keys {
+    invariant every more: List<Char> {
+      is_match_at_any(strokes, first, keys + more)
+        == is_match_at_any(strokes, places, keys[i..] + more)
+    }
+
+    if places.is_empty() { break }
+    follow_key(strokes, places, key, edit next)
+    swap(edit places, edit next)
+  }
+
+  places
+}
+
+// Sets `next` to the places that one key leads to.
+inline fn follow_key(strokes: [Stroke], places: [Size], key: Char, edit next: List<Size>) {
+  claim every more: List<Char> {
+    is_match_at_any(strokes, places, [key] + more) == is_match_at_any(strokes, next, more)
+  }
+
+  next.clear()
+  for at in places {
+    if at >= strokes.size or strokes[at].key != key { continue }
+    add_place(edit next, at + 1)
+    if strokes[at].is_initial { add_place(edit next, next_initial(strokes, at + 1)) }
+  }
+}
+
+// Keeps the places in order, each once. A new one is never far from the end.
+inline fn add_place(edit places: List<Size>, place: Size) {
+  var i = places.size
+  while i > 0 and places[i - 1] > place { i -= 1 }
+  if i == 0 or places[i - 1] != place { places.insert(i, place) }
+}
+
+// Where each of the title's characters starts, if its first key is wanted.
+inline fn initials_where(strokes: [Stroke], is_wanted: fn(Char) -> Bool) -> List<Size> {
+  var places = List<Size>()
+  for at, stroke in strokes {
+    if is_wanted(stroke.key) and stroke.is_initial { places.push(at) }
+  }
+
+  places
 }
 
 // Returns the size of `strokes` if there are no more initials.
@@ -294,7 +327,6 @@ pub fn Endings.place(self, strokes: [Stroke]) -> Placing {
   :absent
 }
 
-// This works back from the endings, as match_every_way does from the last key.
 fn Endings.place_every_way(self, strokes: [Stroke]) -> Placing {
   claim (result is :from_start) == @has_match_at(strokes, 0)
   claim (result is :absent)
@@ -302,18 +334,13 @@ fn Endings.place_every_way(self, strokes: [Stroke]) -> Placing {
       not (strokes[at].is_initial and @has_match_at(strokes, at))
     })
 
-  var matches = List.filled_by(strokes.size + 1, at => @ends_at(strokes, at))
-  for i, key in reverse @stem {
-    invariant matches.size == strokes.size + 1 and every at in 0..=strokes.size {
-      matches[at] == any ending in @endings { is_match_at(strokes, at, @stem[i..] + ending) }
-    }
+  if @match_any(strokes, [0]) { return :from_start }
+  starts = initials_where(strokes, key => @may_start[slot(key)])
+  if @match_any(strokes, starts) { :from_inside } else { :absent }
+}
 
-    put_key_first(edit matches, strokes, key)
-  }
-
-  if matches[0] { return :from_start }
-  is_inside = any at in 0..strokes.size { strokes[at].is_initial and matches[at] }
-  if is_inside { :from_inside } else { :absent }
+fn Endings.match_any(self, strokes: [Stroke], take starts: List<Size>) -> Bool {
+  follow_every_way(strokes, starts, @stem).any(end => @ends_at(strokes, end))
 }
 
 // Returns none if a key of the stem has two places to go.
