@@ -382,13 +382,41 @@ test "a key that's refused doesn't go back to typing, or lose the list or the hi
   }
 }
 
-// ## Pausing on the number pad
+// ## Bars and dashes
 
 fn programs() -> Catalog {
   Catalog.parse(
     "뉴스ㅣ속보\n무한도전ㅡ특집\nㅣ속보ㅣ오늘 날씨\n긴급 속보\n뉴ㅠ가\n오징어 게임\n고래"
   )
 }
+
+fn listed(requests: [Str]) -> List<Text> {
+  var session = Session.new()
+  reply = session.ask(programs(), requests)
+  expect reply.total == reply.matches.size
+  reply.matches
+}
+
+test "a title's lone ㅣ or ㅡ may be typed or left out" {
+  text = each("뉴스속보", "ㄴㅅㅅㅂ", "뉴스|속보", "뉴스ㅣ속보")
+  expect listed(["open {text}"]) == ["뉴스ㅣ속보"]
+  expect listed(["open 뉴스", "press 8"]) == ["뉴스ㅣ속보"]
+  expect listed(["open 무한도전 특집"]) == ["무한도전ㅡ특집"]
+  expect outcome("open, type ㄴ, type ㅠ, type ㅅ, type ㅡ, type ㅣ, type ㅅ", programs())
+    == "hangul: 뉴[싓] 뉴스ㅣ속보"
+}
+
+test "a title matches from its start without the bar that it begins with" {
+  expect listed(["open 속보"]) == ["ㅣ속보ㅣ오늘 날씨", "뉴스ㅣ속보", "긴급 속보"]
+  expect listed(["open 속보오늘"]) == ["ㅣ속보ㅣ오늘 날씨"]
+}
+
+test "other lone vowels have to be typed, and the viewer's own ㅣ isn't ignored" {
+  expect listed([each("open ㄴㄱ", "open 긴급ㅣ속보")]).is_empty()
+  expect listed(["open ㄴㅠㄱ"]) == ["뉴ㅠ가"]
+}
+
+// ## Pausing on the number pad
 
 test "`next` leaves dots open, but `close` doesn't" {
   catalog = programs()

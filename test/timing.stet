@@ -89,8 +89,24 @@ fn check_every_vowel(port: net.Port) {
   }
 }
 
+fn check_bar_is_optional(port: net.Port) {
+  with_server(List.filled_by(100_000, i => episode("세상 이야기ㅣ", i)), port, () => {
+    app = net.connect("127.0.0.1", port)
+    for (text, total) in [
+      (episode("세상 이야기ㅣ", 777), 1),
+      ("세상 이야기 777회", 1),
+      ("이야기{"뷁".repeat(497)}", 0),
+    ] {
+      if ask(app, "open {text}").total != total { panic("wrong matches for {text}") }
+    }
+
+    if ask(app, "close").error is not none { panic("the field was lost") }
+  })
+}
+
 fn main() {
   port = settings.port("PORT") else panic("PORT isn't set")
   check_every_vowel(port)
   check_lone_vowels(port)
+  check_bar_is_optional(port)
 }
