@@ -376,11 +376,15 @@ fn Endings.ends_at(self, strokes: [Stroke], at: Size) -> Bool {
 
 // ## Typing a title correctly
 
-// Whether `short` is the title with any of its syllables cut down to their initial consonants, as
-// ㅁ한ㄷ전 is 무한도전.
+// Whether `short` is the title with any of its syllables cut down to their initial consonants, and
+// any lone ㅣ or ㅡ left out. So ㅁ한ㄷ전특집 is 무한도전ㅡ특집.
 pub spec fn is_shorthand(short: [Char], title: [Char]) -> Bool {
-  short.size == title.size
-    and every i in 0..title.size { short[i] == title[i] or initial_of(title[i]) == short[i] }
+  decreases title.size
+
+  char = title.first() else return short.is_empty()
+  if char is 'ㅣ' | 'ㅡ' and is_shorthand(short, title[1..]) { return true }
+  typed = short.first() else return false
+  (typed == char or initial_of(char) == typed) and is_shorthand(short[1..], title[1..])
 }
 
 spec fn initial_of(char: Char) -> Char? {

@@ -36,6 +36,21 @@ test "the longest title is searched in time, though every syllable is ambiguous"
   expect not finds("나".repeat(499) + "ㅋ", title)
 }
 
+test "the longest title is searched in time, though any of its bars may be left out" {
+  title = "ㅣㅡ".repeat(249) + "ㅣ가"
+  expect finds("ㅣ".repeat(125) + "ㄱ", title) and finds("ㅣ".repeat(250) + "ㄱ", title)
+  expect not finds("ㅣ".repeat(125) + "ㅋ", title) and not finds("ㅣ".repeat(251), title)
+}
+
+// These are ㅣ and ㅡ as conjoining letters and at half width, and then ㅢ in all three forms.
+test "any form of ㅣ or ㅡ may be left out, and no other letter" {
+  expect finds("가나", "가{each("\u{1175}", "\u{1173}", "\u{ffdc}", "\u{ffda}")}나")
+  expect not finds(each("가나", "가ㅡ나", "가ㅣ나"), "가{each("ㅢ", "\u{1174}", "\u{ffdb}")}나")
+  for letter in "ㄱㄲㄴㄷㄸㄹㅁㅂㅃㅅㅆㅇㅈㅉㅊㅋㅌㅍㅎㅏㅐㅑㅒㅓㅔㅕㅖㅗㅛㅜㅠ".chars {
+    expect not finds("ab", "a{letter}b")
+  }
+}
+
 // These are ㅋㅋ as NFKC leaves it, and at half width.
 expect finds("ㅋㅋ", "\u{110f}\u{110f} 쇼") and finds("ㅋㅋ", "\u{ffbb}\u{ffbb} 쇼")
 
@@ -98,11 +113,35 @@ table Piece | char: Char | keys: Str {
   wa        | 'ㅘ'       | "ㅗㅏ"
   latin     | 'A'        | "a"
   space     | ' '        | ""
+  gin       | '긴'       | "ㄱㅣㄴ"
+  geu       | '그'       | "ㄱㅡ"
+  bar       | 'ㅣ'       | "ㅣ"
+  dash      | 'ㅡ'       | "ㅡ"
+  ui        | 'ㅢ'       | "ㅡㅣ"
 }
+
+// All of the pieces together would make too many texts.
+const common_pieces: List<Piece> = [
+  :ga,
+  :gag,
+  :gags,
+  :go,
+  :gwa,
+  :sa,
+  :g,
+  :s,
+  :a,
+  :wa,
+  :latin,
+  :space,
+]
+
+const bar_pieces: List<Piece> = [:ga, :gin, :geu, :g, :bar, :dash, :ui]
 
 fn plain_matches(typed: Str, title: [Piece]) -> Bool {
   piece = title.first() else return typed.is_empty()
   if piece.keys.starts_with(typed) { return true }
+  if piece is :bar | :dash and plain_matches(typed, title[1..]) { return true }
   [piece.keys, piece.keys.first_bytes(3)].any(form => {
     typed.strip_prefix(form) is some(rest) and plain_matches(rest, title[1..])
   })
@@ -137,12 +176,9 @@ fn expect_agreement(typed_texts: [List<Piece>], titles: [List<Piece>]) {
   }
 }
 
-test "several endings at once place a title as the best of them does alone" {
-  set_time_limit(120s)
-  endings = each(["ㅏ", "ㅗ"], ["ㅅ", "a"], ["ㅗㅏ", "ㄱㅅ"], ["ㄱ", ""])
-  titles = all_texts(Piece.all, 3)
+fn expect_best_ending(stems: [List<Piece>], endings: [Str], titles: [List<Piece>]) {
   strokes = titles.map(title => strokes_of(title.map(piece => piece.char)))
-  for stem in all_texts([:g, :a, :go, :s], 3) {
+  for stem in stems {
     keys = stem.map(piece => piece.keys).join("")
     together = Endings.new(keys.char_list(), endings.map(ending => ending.char_list()))
     for i, title in titles {
@@ -156,13 +192,31 @@ test "several endings at once place a title as the best of them does alone" {
   }
 }
 
+test "several endings at once place a title as the best of them does alone" {
+  set_time_limit(120s)
+  endings = each(["ㅏ", "ㅗ"], ["ㅅ", "a"], ["ㅗㅏ", "ㄱㅅ"], ["ㄱ", ""])
+  expect_best_ending(all_texts([:g, :a, :go, :s], 3), endings, all_texts(common_pieces, 3))
+}
+
+test "several endings at once do so on titles with bars and dashes too" {
+  set_time_limit(120s)
+  endings = each(["ㅣ", "ㅏ"], ["ㄴ", "ㄱ"], ["ㅡㄱ", "ㄱㅣ"], ["ㄱ", ""])
+  expect_best_ending(all_texts([:g, :bar, :dash], 3), endings, all_texts(bar_pieces, 4))
+}
+
 test "matching agrees with the plain version on all short texts" {
   set_time_limit(120s)
-  texts = all_texts(Piece.all, 3)
+  texts = all_texts(common_pieces, 3)
   expect_agreement(texts, texts)
 }
 
 test "matching agrees with the plain version on longer titles with lone vowels" {
   set_time_limit(120s)
   expect_agreement(all_texts([:g, :a], 7), all_texts([:ga, :gag, :g, :a], 5))
+}
+
+test "matching agrees with the plain version on titles with bars and dashes" {
+  set_time_limit(120s)
+  expect_agreement(all_texts([:g, :gin, :a, :bar, :dash], 4), all_texts(bar_pieces, 4))
+  expect_agreement(all_texts([:g, :bar, :dash], 5), all_texts([:gin, :bar, :dash], 6))
 }

@@ -416,6 +416,38 @@ test "other lone vowels have to be typed, and the viewer's own ㅣ isn't ignored
   expect listed(["open ㄴㅠㄱ"]) == ["뉴ㅠ가"]
 }
 
+type Part = syllable(SyllableCode) | bar | dash
+type Parts = List<(Part, Bool)> where 1 <= it.size <= 8
+
+// A part that's marked is cut short: a syllable to its initial, and a bar or a dash to nothing.
+test "a title matches at every key and press, whichever of its bars are entered" (parts: Parts) {
+  var title = "", keys = List<Char>()
+  for (part, is_short) in parts {
+    char = match part {
+      :syllable(code) => Char.of(u32(code)) else panic("not a character")
+      :bar => 'ㅣ'
+      :dash => 'ㅡ'
+    }
+
+    title.push_char(char)
+    if not is_short {
+      keys += hangul.spelling(char)
+    } else if part is :syllable(_) {
+      keys.push(hangul.spelling(char)[0])
+    }
+  }
+
+  catalog = Catalog.parse(title)
+  pad = plain_pad("hangul")
+  var typing = opened(catalog), pressing = opened(catalog)
+  for key in keys {
+    expect typing.answer(:type_key(key), catalog).matches == [title]
+    presses = pad.keys().first_where(each => pad[each] == "{key}") else panic("not on the pad")
+    for digit in presses.chars { expect pressing.press(catalog, "{digit}").matches == [title] }
+    expect pressing.ask(catalog, ["next"]).matches == [title]
+  }
+}
+
 // ## Pausing on the number pad
 
 test "`next` leaves dots open, but `close` doesn't" {
@@ -703,7 +735,7 @@ const pad_commands: List<Text> = "01112222334444556789".char_list().map(key => "
 test "sessions on the number pad agree with the plain version after every request" (seed: u64) {
   set_time_limit(120s)
   var rng = random.new(seed)
-  pieces = "가거고구규궈궤기그각간까코나너누안ㄱㅋㅏㅓㅠㅣㆍabcgi2".char_list()
+  pieces = "가거고구규궈궤기그각간까코나너누안ㄱㅋㅏㅓㅠㅣㅣㅡㅢㆍabcgi2".char_list()
   titles = List.filled_by(60, i => {
     Text.from_chars(List.filled_by(1 + i % 5, _ => rng.choice(pieces) else panic("no pieces")))
   })
