@@ -25,6 +25,8 @@
     `choose`.
 13. The list never has a title twice, or a blank one, because of U+FEFF, U+200B, U+2060 or U+3164 at
     a line's ends.
+14. A title that I'm typing or pressing correctly stays among the matches, whether I enter its lone
+    ㅣ and ㅡ or leave any of them out.
 
 ## Other rules
 - `type` takes the 33 letters of the two-set (dubeolsik) keyboard, and `press` is Cheonjiin.
@@ -36,8 +38,8 @@
 - 英雄 and ㈜ aren't found by how they're read, so 영웅 doesn't find 英雄.
 - Two consonants pair up only as a final, so ㄱ and ㅅ alone stay two initials. ㄱ twice is never ㄲ.
 - A double consonant is a letter of its own in a search too, so ㄱ doesn't find 꽃.
-- A vowel that stands alone in a title has to be typed, even among initials: ㄴㅠㄱ finds 뉴ㅠ가, and
-  ㄴㄱ doesn't. If it's a pair, such as ㅘ, its first letter is enough.
+- A vowel other than ㅣ or ㅡ that stands alone in a title has to be typed, even among initials: ㄴㅠㄱ
+  finds 뉴ㅠ가, and ㄴㄱ doesn't. If it's a pair, such as ㅘ or ㅢ, its first letter is enough.
 - A settled syllable is never reopened, by Backspace or by coming back to `hangul`.
 - Asking for the current mode does nothing, and leaves the syllable unfinished and the letter open.
 - A third 2 doesn't continue two dots, so it closes them and opens another. Once dots are closed,
@@ -56,8 +58,8 @@
   the matches of the closed text, without those that an open letter had added.
 - The text after the cursor may carry on from the text before it, or match separately, anywhere in
   the title. So a title that the whole text finds is found wherever the cursor is.
-- A Hangul letter's conjoining and half-width forms count as that letter in a search. æ, œ and ß
-  count as ae, oe and ss.
+- A Hangul letter's conjoining and half-width forms count as that letter in a search, so those of
+  ㅣ and ㅡ may be left out too. æ, œ and ß count as ae, oe and ss.
 - A character that can't be typed, such as a Chinese one or an emoji, is ignored in a search. A field
   with nothing to search for matches every title.
 - The text that `open` or `select` puts in a field is converted to NFC.

@@ -110,6 +110,11 @@ full or as its initial consonant, and the last may be partial. So 뭏, 무한ㄷ
 all find 무한도전. Spaces, punctuation, accents and capitals are ignored. Titles that match from their
 start come first, then those with fewer letters, then those that are earlier in the catalog.
 
+A title may use ㅣ or ㅡ for a bar or a dash, so one that stands alone in a title may be typed or left
+out: 뉴스속보 and 뉴스ㅣ속보 both find 뉴스ㅣ속보. Leaving out those at a title's beginning still matches
+from its start, and they count among its letters either way. Other lone vowels, including ㅢ, have
+to be typed, and a ㅣ or ㅡ in the field is never ignored.
+
 While a letter is open, the titles that match it as it's shown come first (none, for dots). Then
 come those that match any letter that it can still become without starting over, in the same order.
 `mode choose` closes the letter, but keeps that list until the mode is left.
@@ -148,9 +153,10 @@ every title.
 - Every title in the catalog's text is loaded, once, and nothing else is. That text is only refused
   for a title that's too long or has a control character.
 - A title that's being typed correctly is among the matches, though maybe not on the first page. It
-  may be typed from any of its characters, with any syllables as just their initials, and with a
-  consonant still attached to the previous syllable. The cursor may be anywhere. While the number
-  pad shows dots, they have to be the start of the title's next vowel.
+  may be typed from any of its characters, with any syllables as just their initials, with any of
+  its lone ㅣ and ㅡ left out, and with a consonant still attached to the previous syllable. The cursor
+  may be anywhere. While the number pad shows dots, they have to be the start of the title's next
+  vowel.
 - The matches are exactly the titles that match the text, each once. With the cursor inside the
   text, a title also matches if it has each side somewhere, in either order.
 - Titles that match from their start come first, and then those with fewer letters. Only the text

@@ -58,7 +58,11 @@ fn conjoining_final(final: Final) -> Text {
 // ## Titles
 
 // One of a title's keys. Each is an initial, apart from the vowel and the final of a Hangul block.
-pub data Stroke { key: Char, is_initial: Bool }
+// A ㅣ or ㅡ that stands alone is optional, since the title may be using it for a bar or a dash.
+pub data Stroke { key: Char, is_initial: Bool, is_optional: Bool }
+
+// Whether keys that begin with this one could match from here.
+fn Stroke.may_take(self, key: Char) -> Bool { @key == key or @is_optional }
 
 pub spec fn is_prefix(part: [Char], whole: [Char]) -> Bool {
   part.size <= whole.size and whole[..part.size] == part
@@ -68,8 +72,11 @@ pub spec fn title_strokes(title: [Char]) -> [Stroke] { title.flat_map(char => ch
 
 spec fn char_strokes(char: Char) -> [Stroke] {
   keys = keys_for(char)
-  range_list(0, keys.size)
-    .map(i => Stroke { key: keys[i], is_initial: i == 0 or Block.of(char) is none })
+  range_list(0, keys.size).map(i => Stroke {
+    key: keys[i],
+    is_initial: i == 0 or Block.of(char) is none,
+    is_optional: keys is ['ㅣ' | 'ㅡ'],
+  })
 }
 
 pub fn strokes_of(title: [Char]) -> List<Stroke> {
@@ -80,8 +87,13 @@ pub fn strokes_of(title: [Char]) -> List<Stroke> {
     invariant strokes == title_strokes(title[..at])
 
     is_block = Block.of(char) is not none
-    for i, key in char_keys(char) {
-      strokes.push(Stroke { key, is_initial: i == 0 or not is_block })
+    keys = char_keys(char)
+    for i, key in keys {
+      strokes.push(Stroke {
+        key,
+        is_initial: i == 0 or not is_block,
+        is_optional: keys is ['ㅣ' | 'ㅡ'],
+      })
     }
   }
 
@@ -90,10 +102,16 @@ pub fn strokes_of(title: [Char]) -> List<Stroke> {
 
 // Whether the keys match the title from the stroke at `at`. Each key is followed by the next stroke
 // or, if it was an initial, by the next initial. So each syllable may be typed in full or as just
-// its initial, and the last may be typed in part.
+// its initial, and the last may be typed in part. An optional stroke may be passed over.
 pub spec fn is_match_at(strokes: [Stroke], at: Int, keys: [Char]) -> Bool {
+  decreases strokes.size - at
+
   key = keys.first() else return true
   stroke = strokes.get(at) else return false
+  if stroke.is_optional and is_match_at(strokes, initial_from(strokes, at + 1), keys) {
+    return true
+  }
+
   stroke.key == key
     and (is_match_at(strokes, at + 1, keys[1..])
       or (stroke.is_initial and is_match_at(strokes, initial_from(strokes, at + 1), keys[1..])))
@@ -164,7 +182,8 @@ spec fn carries_on(strokes: [Stroke], start: Int, at: Int, keys: [Char]) -> Bool
 }
 
 // Finds where the keys lead. Nearly always, each has only one place to go. It takes a lone vowel
-// for one to have two: in 뉴ㅠ가, the ㅠ after ㄴ may finish 뉴 or be the next character.
+// for one to have two: in 뉴ㅠ가, the ㅠ after ㄴ may finish 뉴 or be the next character. Any
+// stroke that's optional counts as a fork too.
 fn follow(strokes: [Stroke], start: Size, keys: [Char]) -> Trail {
   require start <= strokes.size
 
@@ -189,12 +208,13 @@ fn follow(strokes: [Stroke], start: Size, keys: [Char]) -> Trail {
       next = next_initial(strokes, at)
       if strokes[at].key != key {
         at = next
-      } else if at < next < strokes.size and strokes[next].key == key {
+      } else if at < next < strokes.size and strokes[next].may_take(key) {
         return :forked
       }
     }
 
-    if at == strokes.size or strokes[at].key != key { return :lost }
+    if at == strokes.size or not strokes[at].may_take(key) { return :lost }
+    if strokes[at].is_optional { return :forked }
     at += 1
   }
 
@@ -242,10 +262,19 @@ inline fn follow_key(strokes: [Stroke], places: [Size], key: Char, edit next: Li
   }
 
   next.clear()
-  for at in places {
-    if at >= strokes.size or strokes[at].key != key { continue }
-    add_place(edit next, at + 1)
-    if strokes[at].is_initial { add_place(edit next, next_initial(strokes, at + 1)) }
+  for i, place in places {
+    var at = place
+    while at < strokes.size {
+      stroke = strokes[at]
+      if stroke.key == key {
+        add_place(edit next, at + 1)
+        if stroke.is_initial { add_place(edit next, next_initial(strokes, at + 1)) }
+      }
+
+      if not stroke.is_optional { break }
+      at = next_initial(strokes, at + 1)
+      if places.get(i + 1) == at { break }  // so that a run of bars is only gone through once
+    }
   }
 }
 
@@ -366,7 +395,7 @@ fn Endings.ends_at(self, strokes: [Stroke], at: Size) -> Bool {
 
   for ending in @endings {
     first = ending.first() else return true
-    if at < strokes.size and strokes[at].key == first and matches_at(strokes, at, ending) {
+    if at < strokes.size and strokes[at].may_take(first) and matches_at(strokes, at, ending) {
       return true
     }
   }

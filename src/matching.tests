@@ -45,7 +45,7 @@ test "the longest title is searched in time, though any of its bars may be left 
 // These are ㅣ and ㅡ as conjoining letters and at half width, and then ㅢ in all three forms.
 test "any form of ㅣ or ㅡ may be left out, and no other letter" {
   expect finds("가나", "가{each("\u{1175}", "\u{1173}", "\u{ffdc}", "\u{ffda}")}나")
-  expect not finds(each("가나", "가ㅡ나", "가ㅣ나"), "가{each("ㅢ", "\u{1174}", "\u{ffdb}")}나")
+  expect not finds(each("가나", "가ㅣ나"), "가{each("ㅢ", "\u{1174}", "\u{ffdb}")}나")
   for letter in "ㄱㄲㄴㄷㄸㄹㅁㅂㅃㅅㅆㅇㅈㅉㅊㅋㅌㅍㅎㅏㅐㅑㅒㅓㅔㅕㅖㅗㅛㅜㅠ".chars {
     expect not finds("ab", "a{letter}b")
   }
