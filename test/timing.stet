@@ -5,6 +5,7 @@ import io
 import json
 import net
 import settings
+import tasks
 import unix
 
 data Reply is json.Json { error: Text?, mode: Text, total: Int }
@@ -104,9 +105,37 @@ fn check_bar_is_optional(port: net.Port) {
   })
 }
 
+// ## Slow searches
+
+// The slow text nearly matches each of these titles from half of its characters.
+fn repetitive_titles(count: Size) -> List<Text> {
+  List.filled_by(count, i => "{"뷁".repeat(494)}{i}")
+}
+
+const slow_open = "open {"뷁".repeat(247)}ㅋ"
+
+fn check_new_apps_are_answered(port: net.Port) {
+  for _ in 0..12 {
+    _ = tasks.sleep(100ms)
+    wait = time_last(net.connect("127.0.0.1", port), ["open"])
+    if wait > 1s { panic("an app waited {wait} for another's search") }
+  }
+}
+
+// This search takes longer than the listener lets a connection compute without a pause.
+fn check_slow_search(port: net.Port) {
+  with_server(repetitive_titles(10_000), port, () => {
+    app = net.connect("127.0.0.1", port)
+    app.add("{slow_open}\n".bytes)
+    check_new_apps_are_answered(port)
+    if read_reply(app).total != 0 { panic("wrong matches for the slow search") }
+  })
+}
+
 fn main() {
   port = settings.port("PORT") else panic("PORT isn't set")
   check_every_vowel(port)
   check_lone_vowels(port)
   check_bar_is_optional(port)
+  check_slow_search(port)
 }
