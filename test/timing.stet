@@ -132,10 +132,54 @@ fn check_slow_search(port: net.Port) {
   })
 }
 
+// Every request searches, even one that's refused or isn't a command.
+fn check_every_request(port: net.Port) {
+  with_server(repetitive_titles(300), port, () => {
+    slow = net.connect("127.0.0.1", port)
+    other = net.connect("127.0.0.1", port)
+    for request in [
+      slow_open,
+      "type ㄱ",
+      "press 4",
+      "next",
+      "backspace",
+      "space",
+      "left",
+      "mode choose",
+      "down",
+      "select",
+      "mode cursor",
+      "home",
+      "close",
+      slow_open,
+      "hello",
+    ] {
+      began = Clock.monotonic()
+      slow.add("{request}\n".bytes)
+      _ = tasks.sleep(10ms)
+      wait = time_last(other, ["open"])
+      _ = read_reply(slow)
+      if wait > (Clock.monotonic() - began) / 2 { panic("an app waited {wait} for {request}") }
+    }
+  })
+}
+
+// The server is stopped while these are still searching.
+fn check_many_slow_searches(port: net.Port) {
+  with_server(repetitive_titles(10_000), port, () => {
+    var apps = List<net.Conn>()
+    for _ in 0..16 { apps.push(net.connect("127.0.0.1", port)) }
+    for app in apps { app.add("{slow_open}\n".bytes) }
+    check_new_apps_are_answered(port)
+  })
+}
+
 fn main() {
   port = settings.port("PORT") else panic("PORT isn't set")
   check_every_vowel(port)
   check_lone_vowels(port)
   check_bar_is_optional(port)
+  check_every_request(port)
   check_slow_search(port)
+  check_many_slow_searches(port)
 }
