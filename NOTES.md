@@ -27,6 +27,7 @@
     a line's ends.
 14. A title that I'm typing or pressing correctly stays among the matches, whether I enter its lone
     ㅣ and ㅡ or leave any of them out.
+15. Every request that I send gets its one line of reply, and nobody's slow search holds mine up.
 
 ## Other rules
 - `type` takes the 33 letters of the two-set (dubeolsik) keyboard, and `press` is Cheonjiin.
@@ -64,6 +65,7 @@
   with nothing to search for matches every title.
 - The text that `open` or `select` puts in a field is converted to NFC.
 - A line that stops partway for 60 seconds closes the connection, with no reply.
+- A search that's still going at the end of a shutdown, after about 3.5 seconds, gets no reply.
 - On a full server, a connection that hasn't sent a first line may lose its place to a new one.
 - The catalog's blank lines and repeated titles are dropped, once each line's ends are trimmed.
 - The server exits with 1 if the catalog can't be read, isn't UTF-8, or has a title with a control

@@ -122,7 +122,12 @@ come those that match any letter that it can still become without starting over,
 Each key searches the whole catalog, which takes 8 to 20 ms of one core for 100,000 titles. That can
 double when there's text after the cursor, and `up`, `down` and `select` search twice. A press takes
 up to about twice as long as `type`, or four times if the cursor is inside a syllable of nearly
-every title.
+every title. If every title has a lone vowel that the search reaches, such as a ㅣ for a bar, it takes
+about three or four times as long.
+
+A contrived search may be slow: 247 뷁 and ㅋ take about 20 s against 10,000 titles of 494 뷁. It
+still gets its reply, and doesn't hold up other apps. After its first 20 ms, a search takes turns of
+about 1 ms with the others on its core, so they share its time. A shutdown waits under 4 s for it.
 
 ## What's proved
 
@@ -176,8 +181,8 @@ every title.
   can't reach another app's field.
 
 The proofs suppose that there's enough memory. They stop at the calls that read and send a line, and
-at the text that was read from the catalog's file. They don't say how long a search takes, and one
-that takes over 10 seconds closes its connection with no reply.
+at the text that was read from the catalog's file. They don't say how long a search takes, and they
+suppose that one which lets others take a turn gets its own again.
 
 ## What's only tested
 
@@ -198,13 +203,17 @@ Nothing is proved about these:
 - Starting up, reading the catalog's file, and the messages about a bad one.
 - The connection: that each has a field of its own from one line to the next, the `busy` reply, the
   time limits and shutting down.
-- Speed and memory. A script tries 100,000 titles and 100 apps, but sets no limit on either.
+- Speed and memory. One script tries 100,000 titles and 100 apps, with no limit on either. Another
+  checks that a lone vowel makes a search at most five times as slow as an ASCII bar does.
+- That a slow search gets its reply, and that other apps get theirs within a second meanwhile. A
+  script tries that on one core, with 16 slow searches at once. slow/long_search.stet, which the
+  gate doesn't run, tries the 20-second search above.
 
 Whole sessions and matching are also compared with plain versions, which have their own tables.
 
 ## The code
 
 From the bottom up, src/ has `letters` and `hangul` (the alphabet), `composer` (syllables), `keypad`
-(the number pad's layout), `field` (modes and editing), `matching` and `catalog` (search),
-`protocol` and `session` (requests and replies), and `talk` and `main` (the network). The lemmas
-about matching are in src/proofs/.
+(the number pad's layout), `field` (modes and editing), `matching` and `catalog` (search), `turn`
+(sharing a core), `protocol` and `session` (requests and replies), and `talk` and `main` (the
+network). The lemmas about matching are in src/proofs/.

@@ -1,5 +1,7 @@
-// One app's session: it carries out each request, and says what the app should show. Nothing here
-// waits.
+// One app's session: it carries out each request, and says what the app should show. It only waits
+// while a long search lets other apps take a turn.
+import cost
+import tasks
 import ./catalog { Catalog }
 import ./field { Field, unfitness }
 import ./protocol { Reply, Request }
@@ -20,13 +22,14 @@ spec fn is_highlight_valid(field: Field, catalog: Catalog) -> Bool {
   field.highlight == 0 or field.highlight < catalog.matches(field).size
 }
 
-// It uses no port, so one app's requests can't reach another's field.
-pub fn Session.answer(edit self, request: Request, catalog: Catalog) -> Reply uses nothing {
+// Its ports are only for taking turns, so one app's requests can't reach another's field.
+pub fn Session.answer(edit self, request: Request, catalog: Catalog) -> Reply uses Clock, tasks {
   proved require @is_valid(catalog)
 
   claim @is_valid(catalog)
   claim never panics
   claim terminates
+  claim cost.wait_time() <= 0s
 
   // A request does what its name says. It's only refused for a reason, and then changes nothing.
   claim if refusal_for(request, old @field, catalog) is some(refusal) {
@@ -98,8 +101,10 @@ fn select(edit field: Field, catalog: Catalog) -> Text fails Refusal {
   proved require is_highlight_valid(field, catalog)
 
   // The viewer gets the title that the last reply highlighted.
-  claim if succeeds and show(old field, catalog) returns shown {
-    shown.highlight is some(at) and shown.matches.get(at) == result
+  claim every shown: Reply {
+    if succeeds and shows(shown, old field, catalog) {
+      shown.highlight is some(at) and shown.matches.get(at) == result
+    }
   }
 
   claim if fails { identical(field, old field) }

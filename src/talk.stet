@@ -1,5 +1,6 @@
 // Handles one connection: it reads each line, and sends the session's reply.
 import net
+import tasks
 import server/listener { Connection }
 import ./catalog { Catalog }
 import ./protocol { Reply }
@@ -14,6 +15,14 @@ pub const options: listener.Options = listener.Options {
   shutdown_timeout: 4s,
   files_per_connection: 0,
   memory_per_connection: 64 << 10,
+
+  // A new app doesn't wait in line behind slow searches, and nor does the end of a shutdown.
+  queues_new_callers: false,
+  limits: tasks.Limits {
+    ..tasks.request_limits,
+    queues_new_callers: false,
+    stop_after_cancel: 100ms,
+  },
 
   // Without this, the listener would take `open Learn HTTP/2` for a web page's request, and hang
   // up. A real one doesn't begin with a command, so it's refused at its first line.

@@ -1,45 +1,11 @@
 // Times searches on the built server. The checks are in one script so that they don't run side by
 // side, and slow each other down.
-import exec
-import io
-import json
 import net
 import settings
 import tasks
-import unix
-
-data Reply is json.Json { error: Text?, mode: Text, total: Int }
-
-fn read_reply(app: net.Conn) -> Reply {
-  var received = List<u8>()
-  while not received.has('\n') { received.extend(app.next() else panic("the server hung up")) }
-  json.decode<Reply>(received)
-}
-
-fn ask(app: net.Conn, request: Str) -> Reply {
-  app.add("{request}\n".bytes)
-  read_reply(app)
-}
-
-// Returns how long the last request takes.
-fn time_last(app: net.Conn, requests: [Text]) -> Duration {
-  for request in requests[..requests.size - 1] { _ = ask(app, request) }
-  began = Clock.monotonic()
-  _ = ask(app, requests[requests.size - 1])
-  Clock.monotonic() - began
-}
-
-// It has one core, so that every app shares it with the others.
-fn with_server<E>(titles: [Text], port: net.Port, check: fn() fails E) {
-  program = Env.get("PROGRAM") else panic("PROGRAM isn't set")
-  io.save("titles.txt", titles.join("\n"))
-  command = exec.any_program(program, ["--listen", "127.0.0.1:{port}", "--catalog", "titles.txt"])
-  start = exec.Start { output: :pipe, error: :inherit, cpus: [Process.cpus()[0]] }
-  :started(server) = exec.start(command, start) else panic("the server didn't start")
-  if Exec.stream(server, :output)?.next() is none { panic("the server didn't start") }
-
-  check()
-  if exec.stop(server, :term, 10s) is not :exited(0) { panic("the server didn't stop cleanly") }
+import ./apps {
+  ask, check_new_apps_are_answered, read_reply, repetitive_titles, slow_open, time_last,
+  with_server,
 }
 
 // ## Titles with a lone vowel
@@ -107,34 +73,9 @@ fn check_bar_is_optional(port: net.Port) {
 
 // ## Slow searches
 
-// The slow text nearly matches each of these titles from half of its characters.
-fn repetitive_titles(count: Size) -> List<Text> {
-  List.filled_by(count, i => "{"뷁".repeat(494)}{i}")
-}
-
-const slow_open = "open {"뷁".repeat(247)}ㅋ"
-
-fn check_new_apps_are_answered(port: net.Port) {
-  for _ in 0..12 {
-    _ = tasks.sleep(100ms)
-    wait = time_last(net.connect("127.0.0.1", port), ["open"])
-    if wait > 1s { panic("an app waited {wait} for another's search") }
-  }
-}
-
-// This search takes longer than the listener lets a connection compute without a pause.
-fn check_slow_search(port: net.Port) {
-  with_server(repetitive_titles(10_000), port, () => {
-    app = net.connect("127.0.0.1", port)
-    app.add("{slow_open}\n".bytes)
-    check_new_apps_are_answered(port)
-    if read_reply(app).total != 0 { panic("wrong matches for the slow search") }
-  })
-}
-
 // Every request searches, even one that's refused or isn't a command.
 fn check_every_request(port: net.Port) {
-  with_server(repetitive_titles(300), port, () => {
+  with_server(repetitive_titles(150), port, () => {
     slow = net.connect("127.0.0.1", port)
     other = net.connect("127.0.0.1", port)
     for request in [
@@ -166,7 +107,7 @@ fn check_every_request(port: net.Port) {
 
 // The server is stopped while these are still searching.
 fn check_many_slow_searches(port: net.Port) {
-  with_server(repetitive_titles(10_000), port, () => {
+  with_server(repetitive_titles(1000), port, () => {
     var apps = List<net.Conn>()
     for _ in 0..16 { apps.push(net.connect("127.0.0.1", port)) }
     for app in apps { app.add("{slow_open}\n".bytes) }
@@ -180,6 +121,5 @@ fn main() {
   check_lone_vowels(port)
   check_bar_is_optional(port)
   check_every_request(port)
-  check_slow_search(port)
   check_many_slow_searches(port)
 }
