@@ -120,6 +120,7 @@ pub spec fn is_match_at(strokes: [Stroke], at: Int, keys: [Char]) -> Bool {
 spec fn initial_from(strokes: [Stroke], at: Int) -> Int {
   decreases strokes.size - at
   claim at <= result <= max(at, strokes.size)
+  claim if 0 <= result < strokes.size { strokes[result].is_initial }
 
   if 0 <= at < strokes.size and not strokes[at].is_initial {
     initial_from(strokes, at + 1)
@@ -146,6 +147,7 @@ pub fn matches_anywhere(strokes: [Stroke], keys: [Char]) -> Bool {
   claim result == is_match_anywhere(strokes, keys)
 
   first = keys.first() else return true
+  proof match_begins_with_key(strokes, keys)
   for at, stroke in strokes {
     if stroke.key != first or not stroke.is_initial { continue }
     is_match = match_directly(strokes, at, keys)
@@ -239,34 +241,58 @@ fn follow_every_way(strokes: [Stroke], take starts: List<Size>, keys: [Char]) ->
     is_match_at_any(strokes, starts, keys + more) == is_match_at_any(strokes, result, more)
   }
 
+  claim if starts.all(at => at <= strokes.size) { result.all(at => at <= strokes.size) }
+
   spec first = starts
   var places = starts, next = List<Size>()
-  for i, key in keys {
+  for i in 0..keys.size {
     invariant every more: List<Char> {
       is_match_at_any(strokes, first, keys + more)
         == is_match_at_any(strokes, places, keys[i..] + more)
     }
 
+    invariant if first.all(at => at <= strokes.size) { places.all(at => at <= strokes.size) }
+
     if places.is_empty() { break }
-    follow_key(strokes, places, key, edit next)
+    follow_key(strokes, places, keys[i..], edit next)
     swap(edit places, edit next)
   }
 
   places
 }
 
-// Sets `next` to the places that one key leads to.
-inline fn follow_key(strokes: [Stroke], places: [Size], key: Char, edit next: List<Size>) {
+// Sets `next` to the places that the first of the keys leads to.
+fn follow_key(strokes: [Stroke], places: [Size], keys: [Char], edit next: List<Size>) {
+  proved require not keys.is_empty()
+
   claim every more: List<Char> {
-    is_match_at_any(strokes, places, [key] + more) == is_match_at_any(strokes, next, more)
+    is_match_at_any(strokes, places, keys + more)
+      == is_match_at_any(strokes, next, keys[1..] + more)
   }
+
+  claim next.all(at => at <= strokes.size)
 
   next.clear()
   for i, place in places {
+    invariant next.all(at => at <= strokes.size)
+    invariant every more: List<Char> {
+      is_match_at_any(strokes, places, keys + more)
+        == (is_match_at_any(strokes, next, keys[1..] + more)
+          or is_match_at_any(strokes, places[i..], keys + more))
+    }
+
     var at = place
     while at < strokes.size {
+      invariant next.all(each => each <= strokes.size)
+      invariant every more: List<Char> {
+        is_match_at_any(strokes, places, keys + more)
+          == (is_match_at_any(strokes, next, keys[1..] + more)
+            or is_match_at(strokes, at, keys + more)
+            or is_match_at_any(strokes, places[i + 1..], keys + more))
+      }
+
       stroke = strokes[at]
-      if stroke.key == key {
+      if stroke.key == keys[0] {
         add_place(edit next, at + 1)
         if stroke.is_initial { add_place(edit next, next_initial(strokes, at + 1)) }
       }
@@ -279,7 +305,9 @@ inline fn follow_key(strokes: [Stroke], places: [Size], key: Char, edit next: Li
 }
 
 // Keeps the places in order, each once. A new one is never far from the end.
-inline fn add_place(edit places: List<Size>, place: Size) {
+fn add_place(edit places: List<Size>, place: Size) {
+  claim every at: Size { places.has(at) == ((old places).has(at) or at == place) }
+
   var i = places.size
   while i > 0 and places[i - 1] > place { i -= 1 }
   if i == 0 or places[i - 1] != place { places.insert(i, place) }
@@ -289,6 +317,10 @@ inline fn add_place(edit places: List<Size>, place: Size) {
 inline fn initials_where(strokes: [Stroke], is_wanted: fn(Char) -> Bool) -> List<Size> {
   var places = List<Size>()
   for at, stroke in strokes {
+    invariant every done in 0..at {
+      if is_wanted(strokes[done].key) and strokes[done].is_initial { places.has(done) }
+    }
+
     if is_wanted(stroke.key) and stroke.is_initial { places.push(at) }
   }
 
@@ -345,6 +377,10 @@ pub fn Endings.place(self, strokes: [Stroke]) -> Placing {
     not is_match_at(strokes, 0, @stem + ending) and not is_match_anywhere(strokes, @stem + ending)
   }
 
+  prove every ending in @endings { begins_with_key(strokes, @stem + ending) } by {
+    match_begins_with_key(strokes, @stem + ending)
+  }
+
   is_from_start = @match_at(strokes, 0) else return @place_every_way(strokes)
   if is_from_start { return :from_start }
   for at, stroke in strokes {
@@ -363,12 +399,20 @@ fn Endings.place_every_way(self, strokes: [Stroke]) -> Placing {
       not (strokes[at].is_initial and @has_match_at(strokes, at))
     })
 
+  prove every ending in @endings { begins_with_key(strokes, @stem + ending) } by {
+    match_begins_with_key(strokes, @stem + ending)
+  }
+
   if @match_any(strokes, [0]) { return :from_start }
   starts = initials_where(strokes, key => @may_start[slot(key)])
   if @match_any(strokes, starts) { :from_inside } else { :absent }
 }
 
 fn Endings.match_any(self, strokes: [Stroke], take starts: List<Size>) -> Bool {
+  proved require starts.all(at => at <= strokes.size)
+
+  claim result == any at in starts { @has_match_at(strokes, at) }
+
   follow_every_way(strokes, starts, @stem).any(end => @ends_at(strokes, end))
 }
 

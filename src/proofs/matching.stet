@@ -1,4 +1,4 @@
-// Why text that's typed correctly matches its title.
+// Why text that's typed correctly matches its title, and why a search may skip most strokes.
 part of matching
 
 pub proof fn typed_text_matches(text: [Char], title: [Char]) {
@@ -37,9 +37,17 @@ proof fn shorthand_matches(strokes: [Stroke], at: Int, title: [Char], short: [Ch
 
   if not title.is_empty() and not keys.is_empty() {
     spec first = char_strokes(title[0])
-    spec typed = keys_for(short[0])
     spec next = at + first.size
     strokes_split(title)
+    starts_with_initial(title[1..])
+    if title[0] is 'ㅣ' | 'ㅡ' and is_shorthand(short, title[1..]) {
+      bar_is_one_key(title[0])
+      shorthand_matches(strokes, next, title[1..], short, keys)
+      skips_to_initial(strokes, at + 1, next)
+      return
+    }
+
+    spec typed = keys_for(short[0])
     keys_split(short)
     if typed.size <= keys.size {
       shorthand_matches(strokes, next, title[1..], short[1..], keys[typed.size..])
@@ -49,10 +57,15 @@ proof fn shorthand_matches(strokes: [Stroke], at: Int, title: [Char], short: [Ch
       spelling_matches(strokes, at, first.size, keys)
     } else {
       initial_is_first_key(title[0], short[0])
-      starts_with_initial(title[1..])
       skips_to_initial(strokes, at + 1, next)
     }
   }
+}
+
+proof fn bar_is_one_key(char: Char) {
+  require char is 'ㅣ' | 'ㅡ'
+
+  claim keys_for(char) == [char]
 }
 
 // Keys that spell the next `count` strokes match, if the keys that are left match after those.
@@ -109,4 +122,33 @@ proof fn keys_split(text: [Char]) {
 
 proof fn simplifying_keeps_prefix(part: [Char], whole: [Char]) {
   claim if is_prefix(part, whole) { is_prefix(simplified(part), simplified(whole)) }
+}
+
+// If the keys match from any character, they match from one that has the first of them. So a search
+// needn't start at the optional strokes that come before that one.
+spec fn begins_with_key(strokes: [Stroke], keys: [Char]) -> Bool {
+  keys.is_empty() or not is_match_anywhere(strokes, keys) or any at in 0..strokes.size {
+    strokes[at].is_initial and strokes[at].key == keys[0] and is_match_at(strokes, at, keys)
+  }
+}
+
+proof fn match_begins_with_key(strokes: [Stroke], keys: [Char]) {
+  claim begins_with_key(strokes, keys)
+
+  prove every at in 0..strokes.size {
+    if strokes[at].is_initial and is_match_at(strokes, at, keys) { begins_with_key(strokes, keys) }
+  } by {
+    passes_optional_strokes(strokes, at, keys)
+  }
+}
+
+proof fn passes_optional_strokes(strokes: [Stroke], at: Int, keys: [Char]) {
+  require 0 <= at < strokes.size and strokes[at].is_initial and is_match_at(strokes, at, keys)
+  decreases strokes.size - at
+
+  claim begins_with_key(strokes, keys)
+
+  if not keys.is_empty() and strokes[at].key != keys[0] {
+    passes_optional_strokes(strokes, initial_from(strokes, at + 1), keys)
+  }
 }
