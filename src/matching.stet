@@ -251,8 +251,6 @@ fn follow_every_way(strokes: [Stroke], take starts: List<Size>, keys: [Char]) ->
         == is_match_at_any(strokes, places, keys[i..] + more)
     }
 
-    invariant if first.all(at => at <= strokes.size) { places.all(at => at <= strokes.size) }
-
     if places.is_empty() { break }
     follow_key(strokes, places, keys[i..], edit next)
     swap(edit places, edit next)
@@ -283,7 +281,6 @@ fn follow_key(strokes: [Stroke], places: [Size], keys: [Char], edit next: List<S
 
     var at = place
     while at < strokes.size {
-      invariant next.all(each => each <= strokes.size)
       invariant every more: List<Char> {
         is_match_at_any(strokes, places, keys + more)
           == (is_match_at_any(strokes, next, keys[1..] + more)

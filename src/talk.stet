@@ -73,6 +73,9 @@ pub fn handle_connection(edit connection: Connection, catalog: Catalog) {
   loop {
     invariant session.is_valid(catalog)
 
+    // Stating this keeps the proof of the last claim quick.
+    invariant Session.answer.calls.size == Connection.read_line.calls.size
+
     connection.mark_idle()  // A shutdown doesn't wait for a connection that is between requests.
     line = connection.read_line(max_line_size) catch :too_long { break }
     request = protocol.parse_request(line) else break

@@ -43,7 +43,6 @@ proof fn shorthand_matches(strokes: [Stroke], at: Int, title: [Char], short: [Ch
     if title[0] is 'ㅣ' | 'ㅡ' and is_shorthand(short, title[1..]) {
       bar_is_one_key(title[0])
       shorthand_matches(strokes, next, title[1..], short, keys)
-      skips_to_initial(strokes, at + 1, next)
       return
     }
 
@@ -134,21 +133,4 @@ spec fn begins_with_key(strokes: [Stroke], keys: [Char]) -> Bool {
 
 proof fn match_begins_with_key(strokes: [Stroke], keys: [Char]) {
   claim begins_with_key(strokes, keys)
-
-  prove every at in 0..strokes.size {
-    if strokes[at].is_initial and is_match_at(strokes, at, keys) { begins_with_key(strokes, keys) }
-  } by {
-    passes_optional_strokes(strokes, at, keys)
-  }
-}
-
-proof fn passes_optional_strokes(strokes: [Stroke], at: Int, keys: [Char]) {
-  require 0 <= at < strokes.size and strokes[at].is_initial and is_match_at(strokes, at, keys)
-  decreases strokes.size - at
-
-  claim begins_with_key(strokes, keys)
-
-  if not keys.is_empty() and strokes[at].key != keys[0] {
-    passes_optional_strokes(strokes, initial_from(strokes, at + 1), keys)
-  }
 }
