@@ -1,10 +1,7 @@
 # Notes
 
 ## Open questions about the spec
-- **Should a refused key still go back to typing?** The ticket changes the mode first and then handles
-  the key, which may be `bad_key` or `field_full`. But by rule 7 a refused key changes nothing. We
-  keep rule 7: the error is the typing mode's, and the field stays in `cursor` or `choose`, with its
-  list and its highlight.
+None.
 
 ## Rules that must always hold
 1. Every letter that I type appears once, in the order that I typed it, however the syllables regroup.
@@ -28,6 +25,8 @@
 14. A title that I'm typing or pressing correctly stays among the matches, whether I enter its lone
     ㅣ and ㅡ or leave any of them out.
 15. Every request that I send gets its one line of reply, and nobody's slow search holds mine up.
+16. A key that's refused doesn't go back to typing. The error is the typing mode's, and my field
+    stays in `cursor` or `choose`, with its list and its highlight.
 
 ## Other rules
 - `type` takes the 33 letters of the two-set (dubeolsik) keyboard, and `press` is Cheonjiin.
@@ -52,17 +51,21 @@
   In `choose`, that Backspace still goes back to typing.
 - In `cursor` and `choose`, `type`, `space` and `press` go back to the typing mode, and so does
   Backspace in `choose`. The key doesn't pick the alphabet, so after `hangul`, `type a` is `bad_key`.
-- Dots count toward the 500 characters. So the pad can't finish a 500th character such as 거, which
-  passes through ㄱㆍ, though `type` can.
+- Whatever a press shows counts toward the 500 characters, be it a dot or a consonant. So the pad
+  can't finish a 500th character such as 거, which passes through ㄱㆍ, or 않, which passes through
+  안ㅅ, though `type` can.
 - The highlight starts at the first match each time that the mode changes to `choose`.
 - The reply to `close` has the first page of matches and no highlight, even from `choose`. They're
   the matches of the closed text, without those that an open letter had added.
+- Dots that `mode` or `close` closes stay in the text, so `close` can give the app 오징ㅇㆍ.
+- While a syllable that spans the cursor is retyped, its title may not match until the last key.
 - The text after the cursor may carry on from the text before it, or match separately, anywhere in
   the title. So a title that the whole text finds is found wherever the cursor is.
 - A Hangul letter's conjoining and half-width forms count as that letter in a search, so those of
   ㅣ and ㅡ may be left out too. æ, œ and ß count as ae, oe and ss.
-- A character that can't be typed, such as a Chinese one or an emoji, is ignored in a search. A field
-  with nothing to search for matches every title.
+- A numeral that's a form of digits or Latin letters counts as them in a search: ① as 1, and Ⅱ as ii,
+  not 2. A symbol counts as nothing, even ㎞ or ™, and so does a Chinese character or an emoji.
+- A field with nothing to search for matches every title.
 - The text that `open` or `select` puts in a field is converted to NFC.
 - A line that stops partway for 60 seconds closes the connection, with no reply.
 - A search that's still going at the end of a shutdown, after about 3.5 seconds, gets no reply.

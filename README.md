@@ -156,7 +156,7 @@ about 1 ms with the others on its core, so they share its time. A shutdown waits
 
 **Searching**
 - Every title in the catalog's text is loaded, once, and nothing else is. That text is only refused
-  for a title that's too long or has a control character.
+  for a title that's too long or has a control character. Trimming a line's ends is only tested.
 - A title that's being typed correctly is among the matches, though maybe not on the first page. It
   may be typed from any of its characters, with any syllables as just their initials, with any of
   its lone ㅣ and ㅡ left out, and with a consonant still attached to the previous syllable. The cursor
@@ -192,7 +192,8 @@ The proofs take these as given, so a mistake in one would leave them true:
   letters that an open one can still become are searched for. Every letter's presses are tested.
 - Which keys each mode accepts, on every character.
 - What's dropped from the ends of a catalog's line, on drawn mixtures of space and the four marks.
-- Which characters a search ignores or simplifies, such as spaces, accents and capitals.
+- Which characters a search ignores or simplifies, such as spaces, accents and capitals, and that
+  only ㅣ and ㅡ, in any of their forms, may be left out of a title.
 - That escaping U+2028 and U+2029 leaves a reply on one line, and its decoded text unchanged.
 - The numbers 500 and 8,192, and the names of the modes, moves, errors and a reply's members.
 

@@ -1,5 +1,8 @@
 # Reviews
 
+The owner has settled questions 1 to 12. The program was changed for 6, 7, 9, 12 and the `next` in
+10, and the rest stand as they were. README.md and NOTES.md say what holds today.
+
 ## 2027-01-07, at 26354ff
 
 **No bug was found.**

@@ -216,6 +216,15 @@ test "the pad can't finish a 500th 거, though `type` can" {
   expect field.picture() == "{start}[거]"
 }
 
+test "the pad can't finish a 500th 않 either" {
+  start = "가".repeat(499)
+  var field = Field.new(start)
+  field.press_all("0125")
+  expect field.press('8') fails :field_full
+  field.type_key('ㅎ')
+  expect field.picture() == "{start}[않]"
+}
+
 test "a digit that's typed at once doesn't close the letter if it doesn't fit" {
   var field = Field.new("a".repeat(499))
   field.set_mode(:latin)

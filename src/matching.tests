@@ -60,6 +60,9 @@ expect finds("1ㅂ2ㅇ", "1박 2일") and finds("놀면뭐하니", "놀면 뭐�
 expect finds("snl코", "SNL 코리아") and finds("POKEM", "Pokémon")
 expect finds("시즌ii", "시즌Ⅱ") and finds("lego무비", "LEGO™ 무비") and finds("서유", "新 서유기")
 
+// A numeral counts as its digits or letters, and a symbol as nothing.
+expect compared("①Ⅱ㎞") == "1ii"
+
 // Unicode doesn't split these letters into a plain one and an accent.
 expect finds("bjorn", "Bjørn") and finds("lodz", "Łódź") and finds("dao", "Đảo")
 expect finds("kirmizi", "Kırmızı") and finds("aeon", "Æon Flux") and finds("strasse", "Straße")
