@@ -181,8 +181,8 @@ about 1 ms with the others on its core, so they share its time. A shutdown waits
   can't reach another app's field.
 
 The proofs suppose that there's enough memory. They stop at the calls that read and send a line, and
-at the text that was read from the catalog's file. They don't say how long a search takes, and they
-suppose that one which lets others take a turn gets its own again.
+at the text that was read from the catalog's file. They don't say how long a search takes, and
+"always ends" leaves out its pauses for other apps.
 
 ## What's only tested
 

@@ -7,7 +7,6 @@ import ./matching {
   Endings, Placing, Stroke, is_match_anywhere, is_match_at, is_typed_from, simplified,
 }
 import ./refusal { Refusal }
-import ./turn { Turn }
 
 // `text` is as the catalog gives it, so that an app can look the title up by it.
 pub type Title { pub readonly text: Text, strokes: List<Stroke> }
@@ -182,7 +181,8 @@ pub spec fn Catalog.matches(self, field: Field) -> [Int] {
   if open.letter.is_dots() { later } else { @text_matches(field) + later }
 }
 
-pub fn Catalog.search(self, field: Field) -> List<Size> {
+// It calls `pause` with each title's length, so that the caller can let others run meanwhile.
+pub fn Catalog.search(self, field: Field, pause: fn(Size)) -> List<Size> {
   claim result == @matches(field)
 
   spec has_dots = field.searched_letter() is some(open) and open.letter.is_dots()
@@ -199,7 +199,7 @@ pub fn Catalog.search(self, field: Field) -> List<Size> {
   rest = matching.search_keys(field.after)
   query = Query.new(matching.search_keys(field.up_to_cursor()), rest)
   later = field.searched_letter().map(open => LaterLetters.new(open, rest))
-  var shown = Group {}, others = Group {}, turn = Turn.new()
+  var shown = Group {}, others = Group {}
   for position, title in @titles {
     invariant shown.from_start
       == if shows_letter { placed(@titles, position, query.typed, rest, :from_start) } else { [] }
@@ -213,7 +213,7 @@ pub fn Catalog.search(self, field: Field) -> List<Size> {
       others.from_start.is_empty() and others.from_inside.is_empty()
     }
 
-    turn.spend(title.strokes.size)
+    pause(title.strokes.size)
     as_shown = if shows_letter { query.place(title) } else { :absent }
     if as_shown is not :absent {
       shown.add(position, as_shown)

@@ -1,5 +1,5 @@
 fn Catalog.found(self, field: Field) -> List<Text> {
-  @search(field).map(position => @titles[position].text)
+  @search(field, _ => {}).map(position => @titles[position].text)
 }
 
 fn found(titles: Str, typed: Str) -> List<Text> { Catalog.parse(titles).found(Field.new(typed)) }

@@ -1,7 +1,5 @@
-// One app's session: it carries out each request, and says what the app should show. It only waits
-// while a long search lets other apps take a turn.
-import cost
-import tasks
+// One app's session: it carries out each request, and says what the app should show. Nothing here
+// waits, though the caller's `pause` may. It's passed on to each search.
 import ./catalog { Catalog }
 import ./field { Field, unfitness }
 import ./protocol { Reply, Request }
@@ -22,14 +20,13 @@ spec fn is_highlight_valid(field: Field, catalog: Catalog) -> Bool {
   field.highlight == 0 or field.highlight < catalog.matches(field).size
 }
 
-// Its ports are only for taking turns, so one app's requests can't reach another's field.
-pub fn Session.answer(edit self, request: Request, catalog: Catalog) -> Reply uses Clock, tasks {
+// It uses no port, so one app's requests can't reach another's field.
+pub fn Session.answer(edit self, request: Request, catalog: Catalog, pause: fn(Size)) -> Reply
+    uses nothing {
   proved require @is_valid(catalog)
 
   claim @is_valid(catalog)
   claim never panics
-  claim terminates
-  claim cost.wait_time() <= 0s
 
   // A request does what its name says. It's only refused for a reason, and then changes nothing.
   claim if refusal_for(request, old @field, catalog) is some(refusal) {
@@ -50,20 +47,30 @@ pub fn Session.answer(edit self, request: Request, catalog: Catalog) -> Reply us
     else => @is_shown_by(result, catalog)
   }
 
-  @carry_out(request, catalog) catch refusal { @refuse(refusal, catalog) }
+  @carry_out(request, catalog, pause) catch refusal { @refuse(refusal, catalog, pause) }
+}
+
+// A claim that a call ends can't cover a wait, so it's made of the same work with no pauses.
+pub fn Session.answer_at_once(edit self, request: Request, catalog: Catalog) -> Reply {
+  proved require @is_valid(catalog)
+
+  claim terminates
+
+  @answer(request, catalog, _ => {})
 }
 
 // A refusal shows the field too, like every other reply.
-pub fn Session.refuse(self, refusal: Refusal, catalog: Catalog) -> Reply {
+pub fn Session.refuse(self, refusal: Refusal, catalog: Catalog, pause: fn(Size)) -> Reply {
   proved require @is_valid(catalog)
 
   claim result.error == refusal.name and result.chosen is none and @is_shown_by(result, catalog)
 
-  reply = if @field is some(field) { show(field, catalog) } else { Reply {} }
+  reply = if @field is some(field) { show(field, catalog, pause) } else { Reply {} }
   reply.with_error(refusal)
 }
 
-fn Session.carry_out(edit self, request: Request, catalog: Catalog) -> Reply fails Refusal {
+fn Session.carry_out(edit self, request: Request, catalog: Catalog, pause: fn(Size)) -> Reply
+    fails Refusal {
   proved require @is_valid(catalog)
 
   match request {
@@ -72,7 +79,7 @@ fn Session.carry_out(edit self, request: Request, catalog: Catalog) -> Reply fai
       var closed = @field.take() else fail Refusal.not_open
       closed.set_mode(:hangul)  // which drops any highlight
       closed.settle()
-      return Reply { ..show(closed, catalog), mode: "closed" }
+      return Reply { ..show(closed, catalog, pause), mode: "closed" }
     }
     :type_key(key) => @open_field().type_key(key)
     :press(digit) => @open_field().press(digit)
@@ -82,22 +89,22 @@ fn Session.carry_out(edit self, request: Request, catalog: Catalog) -> Reply fai
     :move_cursor(move) => @open_field().move_cursor(move)
     :move_highlight(direction) => {
       edit field = @open_field()
-      field.move_highlight(direction, catalog.search(field).size)
+      field.move_highlight(direction, catalog.search(field, pause).size)
     }
     :select => {
       edit field = @open_field()
-      chosen = select(edit field, catalog)
-      return Reply { ..show(field, catalog), chosen }
+      chosen = select(edit field, catalog, pause)
+      return Reply { ..show(field, catalog, pause), chosen }
     }
   }
 
-  show(@open_field(), catalog)
+  show(@open_field(), catalog, pause)
 }
 
 fn Session.open_field(self) -> edit Field fails Refusal { @field else fail Refusal.not_open }
 
 // Replaces the field's text with the highlighted title, and returns that title.
-fn select(edit field: Field, catalog: Catalog) -> Text fails Refusal {
+fn select(edit field: Field, catalog: Catalog, pause: fn(Size)) -> Text fails Refusal {
   proved require is_highlight_valid(field, catalog)
 
   // The viewer gets the title that the last reply highlighted.
@@ -110,7 +117,7 @@ fn select(edit field: Field, catalog: Catalog) -> Text fails Refusal {
   claim if fails { identical(field, old field) }
 
   if field.mode is not :choose { fail Refusal.wrong_mode }
-  position = catalog.search(field).get(field.highlight) else fail Refusal.no_match
+  position = catalog.search(field, pause).get(field.highlight) else fail Refusal.no_match
   title = catalog.titles[position].text
   field = Field.new(title) catch _ { panic("the catalog's titles fit in a field") }
   title
@@ -208,13 +215,13 @@ spec fn has_page(reply: Reply, matches: [Int], catalog: Catalog) -> Bool {
     }
 }
 
-fn show(field: Field, catalog: Catalog) -> Reply {
+fn show(field: Field, catalog: Catalog, pause: fn(Size)) -> Reply {
   proved require is_highlight_valid(field, catalog)
 
   claim shows(result, field, catalog)
   claim result.error is none and result.chosen is none
 
-  matches = catalog.search(field)
+  matches = catalog.search(field, pause)
   is_choosing = field.mode is :choose and not matches.is_empty()
   skipped = field.highlight - field.highlight % page_size
   page = matches[skipped..].first_items(page_size)

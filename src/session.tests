@@ -6,7 +6,7 @@ import ./matching
 fn Session.ask(edit self, catalog: Catalog, lines: [Str]) -> Reply {
   var reply = Reply {}
   for line in lines {
-    reply = @answer(protocol.parse_request(line) else panic("not a command"), catalog)
+    reply = @answer_at_once(protocol.parse_request(line) else panic("not a command"), catalog)
   }
 
   reply
@@ -177,7 +177,7 @@ fn sample() -> Catalog {
 
 fn Session.press(edit self, catalog: Catalog, digits: Str) -> Reply {
   var reply = Reply {}
-  for digit in digits.chars { reply = @answer(:press(digit), catalog) }
+  for digit in digits.chars { reply = @answer_at_once(:press(digit), catalog) }
   reply
 }
 
@@ -441,7 +441,7 @@ test "a title matches at every key and press, whichever of its bars are entered"
   pad = plain_pad("hangul")
   var typing = opened(catalog), pressing = opened(catalog)
   for key in keys {
-    expect typing.answer(:type_key(key), catalog).matches == [title]
+    expect typing.answer_at_once(:type_key(key), catalog).matches == [title]
     presses = pad.keys().first_where(each => pad[each] == "{key}") else panic("not on the pad")
     for digit in presses.chars { expect pressing.press(catalog, "{digit}").matches == [title] }
     expect pressing.ask(catalog, ["next"]).matches == [title]
@@ -787,7 +787,7 @@ test "a title that's pressed correctly matches at every press, and gives what ty
 
       for digit in presses.chars { expect pressing.press(catalog, "{digit}").matches == [title] }
       var typed = Reply {}
-      for key in letter.chars { typed = typing.answer(:type_key(key), catalog) }
+      for key in letter.chars { typed = typing.answer_at_once(:type_key(key), catalog) }
       if i > 0 or letters.size == 1 { expect pressing.ask(catalog, ["next"]) == typed }
     }
   }

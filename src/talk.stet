@@ -5,6 +5,7 @@ import server/listener { Connection }
 import ./catalog { Catalog }
 import ./protocol { Reply }
 import ./session { Session }
+import ./turn { Turn }
 
 // This leaves room to open a full field whose syllables are decomposed, at 9 bytes each.
 const max_line_size = 8192
@@ -31,7 +32,7 @@ pub const options: listener.Options = listener.Options {
 
 pub fn handle_connection(edit connection: Connection, catalog: Catalog) {
   // The request that's carried out is the one on the line that was just read.
-  claim before Session.answer(_, request, _) {
+  claim before Session.answer(_, request, _, _) {
     last Connection.read_line returned line and protocol.parse_request(line) == request
   }
 
@@ -52,7 +53,7 @@ pub fn handle_connection(edit connection: Connection, catalog: Catalog) {
     if Session.answer.calls.size == Connection.read_line.calls.size {
       last Session.answer returned reply and bytes == reply.line()
     } else {
-      last Session.refuse(_, :bad_request, _) returned refusal and bytes == refusal.line()
+      last Session.refuse(_, :bad_request, _, _) returned refusal and bytes == refusal.line()
     }
   }
 
@@ -79,12 +80,14 @@ pub fn handle_connection(edit connection: Connection, catalog: Catalog) {
     connection.mark_idle()  // A shutdown doesn't wait for a connection that is between requests.
     line = connection.read_line(max_line_size) catch :too_long { break }
     request = protocol.parse_request(line) else break
-    connection.send(session.answer(request, catalog).line())
+    var turn = Turn.new()
+    connection.send(session.answer(request, catalog, count => turn.spend(count)).line())
     connection.flush()
   }
 
   // A bad line closes the connection, since the client may be speaking some other protocol.
-  connection.send(session.refuse(:bad_request, catalog).line())
+  var turn = Turn.new()
+  connection.send(session.refuse(:bad_request, catalog, count => turn.spend(count)).line())
 }
 
 // The listener calls this whenever a connection ends, unless handle_connection returned normally.
