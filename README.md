@@ -123,7 +123,7 @@ Each key searches the whole catalog, which takes 8 to 20 ms of one core for 100,
 double when there's text after the cursor, and `up`, `down` and `select` search twice. A press takes
 up to about twice as long as `type`, or four times if the cursor is inside a syllable of nearly
 every title. If every title has a lone vowel that the search reaches, such as a ㅣ for a bar, it takes
-about three or four times as long.
+about three times as long, and up to six for a very short search.
 
 A contrived search may be slow: 247 뷁 and ㅋ take about 20 s against 10,000 titles of 494 뷁. It
 still gets its reply, and doesn't hold up other apps. After its first 20 ms, a search takes turns of
@@ -174,7 +174,8 @@ about 1 ms with the others on its core, so they share its time. A shutdown waits
 - Each request does what the table says, or is refused with the error that applies. A refused one
   changes nothing, and a field never holds over 500 characters.
 - A reply's mode, text, cursor, page, total and highlight are those of the field and its search, and
-  its JSON says just that, before U+2028 and U+2029 are escaped. `select` gives the title that was highlighted.
+  its JSON says just that, before U+2028 and U+2029 are escaped. `select` gives the title that was
+  highlighted.
 - Each line is carried out once, and its own reply is sent before the next is read. Only a line
   that's too long or isn't a command gets `bad_request`, and nothing is read after it.
 - Reading a line as a request and carrying it out never panics. Carrying it out always ends, and
@@ -205,7 +206,8 @@ Nothing is proved about these:
 - The connection: that each has a field of its own from one line to the next, the `busy` reply, the
   time limits and shutting down.
 - Speed and memory. One script tries 100,000 titles and 100 apps, with no limit on either. Another
-  checks that a lone vowel makes a search at most five times as slow as an ASCII bar does.
+  checks, on a few long searches, that a lone vowel in the titles makes them at most five times as
+  slow as an ASCII bar does.
 - That a slow search gets its reply, and that other apps get theirs within a second meanwhile. A
   script tries that on one core, with 16 slow searches at once. slow/long_search.stet, which the
   gate doesn't run, tries the 20-second search above.
@@ -215,6 +217,6 @@ Whole sessions and matching are also compared with plain versions, which have th
 ## The code
 
 From the bottom up, src/ has `letters` and `hangul` (the alphabet), `composer` (syllables), `keypad`
-(the number pad's layout), `field` (modes and editing), `matching` and `catalog` (search), `turn`
-(sharing a core), `protocol` and `session` (requests and replies), and `talk` and `main` (the
+(the number pad's layout), `field` (modes and editing), `matching` and `catalog` (search),
+`protocol` and `session` (requests and replies), `turn` (sharing a core), and `talk` and `main` (the
 network). The lemmas about matching are in src/proofs/.
