@@ -2,73 +2,60 @@ import json
 import random
 import ./hangul
 import ./matching
-
-fn Session.ask(edit self, catalog: Catalog, lines: [Str]) -> Reply {
-  var reply = Reply {}
-  for line in lines {
-    reply = @answer_at_once(protocol.parse_request(line) else panic("not a command"), catalog)
-  }
-
-  reply
-}
+import ./helpers { App, picture, presses, sample }
 
 fn episodes(count: Size) -> Catalog {
   Catalog.parse(List.filled_by(count, i => "뉴스 {i}").join("\n"))
 }
 
 test "the highlight reaches every match, a page at a time, and stops at the ends" {
-  catalog = episodes(23)
-  var session = Session.new()
-  first = session.ask(catalog, ["open", "type ㄴ", "mode choose", "up"])
+  var app = App(episodes(23))
+  first = app.ask("open, type ㄴ, mode choose, up")
   expect first.total == 23 and first.skipped == 0 and first.highlight == 0
 
   for step in 1..30 {
-    reply = session.ask(catalog, ["down"])
+    reply = app.ask("down")
     number = min(step, 22)
     expect reply.skipped == number / 10 * 10 and reply.highlight == number % 10
     expect reply.matches.size == if number < 20 { 10 } else { 3 }
     expect reply.matches[number % 10] == "뉴스 {number}"
   }
 
-  expect session.ask(catalog, ["up", "mode choose", "select"]).chosen == "뉴스 21"
+  expect app.ask("up, mode choose, select").chosen == "뉴스 21"
 }
 
 test "leaving the choice keeps the text, and goes back to the first page" {
-  catalog = episodes(23)
-  var session = Session.new()
-  _ = session.ask(catalog, ["open 늇", "mode choose"])
-  for _ in 0..15 { _ = session.ask(catalog, ["down"]) }
+  var app = App(episodes(23))
+  _ = app.ask("open 늇, mode choose")
+  for _ in 0..15 { _ = app.ask("down") }
 
-  left = session.ask(catalog, ["mode latin"])
+  left = app.ask("mode latin")
   expect left.settled == "늇" and left.highlight is none and left.matches[0] == "뉴스 0"
-  expect session.ask(catalog, ["mode choose"]).highlight == 0
+  expect app.ask("mode choose").highlight == 0
 }
 
 test "a field that's closed while choosing has no highlight, and shows the first page" {
-  catalog = episodes(23)
-  var session = Session.new()
-  _ = session.ask(catalog, ["open 뉴", "mode choose"])
-  for _ in 0..15 { _ = session.ask(catalog, ["down"]) }
+  var app = App(episodes(23))
+  _ = app.ask("open 뉴, mode choose")
+  for _ in 0..15 { _ = app.ask("down") }
 
-  closed = session.ask(catalog, ["close"])
+  closed = app.ask("close")
   expect closed.mode == "closed" and closed.settled == "뉴"
   expect closed.highlight is none and closed.skipped is none and closed.matches[0] == "뉴스 0"
 }
 
 test "with no matches, there's nothing to highlight or to choose" {
-  var session = Session.new()
-  reply = session.ask(episodes(3), ["open 가", "mode choose", "down", "select"])
+  reply = App(episodes(3)).ask("open 가, mode choose, down, select")
   expect reply.error == "no_match" and reply.settled == "가" and reply.highlight is none
 }
 
 test "a title is only chosen in `choose`, and the cursor isn't moved there" {
-  catalog = episodes(3)
-  var session = Session.new()
-  expect session.ask(catalog, ["open 뉴", "select"]).error == "wrong_mode"
-  expect session.ask(catalog, ["down"]).error == "wrong_mode"
-  expect session.ask(catalog, ["mode choose", "left"]).error == "wrong_mode"
-  expect session.ask(catalog, ["type a"]).error == "bad_key"
-  expect session.ask(catalog, ["close"]).settled == "뉴"
+  var app = App(episodes(3))
+  expect app.ask("open 뉴, select").error == "wrong_mode"
+  expect app.ask("down").error == "wrong_mode"
+  expect app.ask("mode choose, left").error == "wrong_mode"
+  expect app.ask("type a").error == "bad_key"
+  expect app.ask("close").settled == "뉴"
 }
 
 test "invisible marks at a line's ends make no repeated or blank title" {
@@ -76,11 +63,11 @@ test "invisible marks at a line's ends make no repeated or blank title" {
     "\u{feff}무한도전\n런닝맨\n\u{feff}무한도전\n\u{200b}\n \u{3164}\n\u{2060} 런닝맨\u{200b}\n"
       + "\u{feff}도깨비\n대\u{200b}장금"
   )
-  var session = Session.new()
-  all = session.ask(catalog, ["open"])
+  var app = App(catalog)
+  all = app.ask("open")
   expect all.matches == ["도깨비", "대\u{200b}장금", "런닝맨", "무한도전"] and all.total == 4
 
-  chosen = session.ask(catalog, ["open 도깨", "mode choose", "select"])
+  chosen = app.ask("open 도깨, mode choose, select")
   expect chosen.chosen == "도깨비" and chosen.cursor == 3
 }
 
@@ -91,9 +78,9 @@ test "a reply is one line to any app, and reads back unchanged, whatever text it
   pieces = "{line_endings}\\\"u가‧".char_list()
   text = "가{each(pieces)}{each(pieces)}나"
   catalog = Catalog.parse(text) catch _ { Catalog.parse("가나") }
-  var session = Session.new()
+  var app = App(catalog)
   for request in ["open {text}", "press 4", "backspace", "mode choose", "left", "select", "close"] {
-    reply = session.ask(catalog, [request])
+    reply = app.ask(request)
     line = reply.line()
     expect line.char_list().find_where(char => line_endings.contains("{char}"))
       == line.char_count() - 1
@@ -104,32 +91,22 @@ test "a reply is one line to any app, and reads back unchanged, whatever text it
 // ## Typing a title
 
 test "a title with a lone vowel stays among the matches while its initials are typed" {
-  catalog = Catalog.parse("뉴ㅠ가")
-  var session = Session.new()
+  var app = App(Catalog.parse("뉴ㅠ가"))
   for line in ["open", "type ㄴ", "type ㅠ", "type ㄱ", "type ㅏ"] {
-    expect session.ask(catalog, [line]).matches == ["뉴ㅠ가"]
+    expect app.ask(line).matches == ["뉴ㅠ가"]
   }
 }
 
 // The slip leaves 가ㄴ도, and the look at the suggestions leaves 뭏ㅏㄴ. Both have the title's
 // keys.
 test "a title stays among the matches when the cursor goes inside a syllable that was split" {
-  (title, lines) = each(
-    (
-      "간도",
-      ["open", "type ㄱ", "type ㅏ", "type ㄴ", "type ㅏ", "backspace", "type ㄷ", "type ㅗ"],
-    ),
-    (
-      "무한도전",
-      ["open", "type ㅁ", "type ㅜ", "type ㅎ", "mode choose", "mode hangul", "type ㅏ", "type ㄴ"],
-    ),
+  (title, requests) = each(
+    ("간도", "open, type ㄱ, type ㅏ, type ㄴ, type ㅏ, backspace, type ㄷ, type ㅗ"),
+    ("무한도전", "open, type ㅁ, type ㅜ, type ㅎ, mode choose, mode hangul, type ㅏ, type ㄴ"),
   )
-  catalog = Catalog.parse("{title}\n런닝맨")
-  var session = Session.new()
-  expect session.ask(catalog, lines).matches == [title]
-  for line in ["mode cursor", "left", "left", "left"] {
-    expect session.ask(catalog, [line]).matches == [title]
-  }
+  var app = App(Catalog.parse("{title}\n런닝맨"))
+  expect app.ask(requests).matches == [title]
+  for line in ["mode cursor", "left", "left", "left"] { expect app.ask(line).matches == [title] }
 }
 
 type SyllableCode = Int where 0xac00 <= it <= 0xd7a3
@@ -151,234 +128,195 @@ test "a title stays on the page at every key, and never moves down it" (pieces: 
   titles += List.filled_by(min(pieces.size, 4), i => title_of(pieces[i..]))
   catalog = Catalog.parse(titles.join("\n"))
 
-  var session = Session.new()
-  var place = session.ask(catalog, ["open"]).matches.find(title) else panic("not suggested")
+  var app = App(catalog)
+  var place = app.ask("open").matches.find(title) else panic("not suggested")
   for piece in pieces {
     keys = hangul.spelling(piece.char())
     for key in keys.first_items(if piece.is_shortened { 1 } else { keys.size }) {
-      if piece.has_slip { _ = session.ask(catalog, ["type ㅎ", "backspace"]) }
-      reply = session.ask(catalog, ["type {key}"])
+      if piece.has_slip { _ = app.ask("type ㅎ, backspace") }
+      reply = app.ask("type {key}")
       new_place = reply.matches.find(title) else panic("the title was lost")
       expect new_place <= place
       place = new_place
     }
   }
 
-  _ = session.ask(catalog, ["mode choose"])
-  for _ in 0..place { _ = session.ask(catalog, ["down"]) }
-  expect session.ask(catalog, ["select"]).chosen == title
+  _ = app.ask("mode choose")
+  for _ in 0..place { _ = app.ask("down") }
+  expect app.ask("select").chosen == title
 }
 
 // ## The number pad
 
-fn sample() -> Catalog {
-  Catalog.parse("가족 개그 거미 고래 국가 코난 꽃길 한글 권투 CSI BTS".replace(" ", "\n"))
-}
-
-fn Session.press(edit self, catalog: Catalog, digits: Str) -> Reply {
-  var reply = Reply {}
-  for digit in digits.chars { reply = @answer_at_once(:press(digit), catalog) }
-  reply
-}
-
-// The text, with what's unfinished in brackets, and then the matches.
-fn Reply.picture(self) -> Text {
-  expect @total == @matches.size and @cursor == @settled.char_count()
-  "{@settled}[{@unfinished}] {@matches.join(" ")}".trim()
-}
-
-fn opened(catalog: Catalog, line: Str = "open") -> Session {
-  var session = Session.new()
-  _ = session.ask(catalog, [line])
-  session
-}
-
 test "a consonant finds the later letters of its key, until it's closed" {
-  catalog = sample()
-  var session = opened(catalog)
-  first = session.press(catalog, "4")
-  expect first.picture() == "[ㄱ] 개그 거미 고래 가족 국가 권투 꽃길 한글 코난"
-  expect session.press(catalog, "4").picture() == "[ㅋ] 코난 꽃길"
-  expect session.press(catalog, "4").picture() == "[ㄲ] 꽃길"
-  expect session.press(catalog, "4") == first
-  expect session.ask(catalog, ["next"]).picture() == "[ㄱ] 개그 거미 고래 가족 국가 권투 꽃길 한글"
+  var app = App(sample())
+  first = app.ask("press 4")
+  expect picture(first) == "hangul: [ㄱ] 개그, 거미, 고래, 가족, 국가, 권투, 꽃길, 한글, 코난"
+  expect picture(app.ask("press 4")) == "hangul: [ㅋ] 코난, 꽃길"
+  expect picture(app.ask("press 4")) == "hangul: [ㄲ] 꽃길"
+  expect app.ask("press 4") == first
+  expect picture(app.ask("next")) == "hangul: [ㄱ] 개그, 거미, 고래, 가족, 국가, 권투, 꽃길, 한글"
 }
 
 test "a vowel finds those that its presses begin" {
-  catalog = sample()
-  var session = opened(catalog)
-  expect session.press(catalog, "43").picture() == "[그] 개그 한글 국가 권투"
-  expect session.press(catalog, "2").picture() == "[구] 국가 권투"
-  expect session.press(catalog, "2").picture() == "[규] 권투"
-  expect session.press(catalog, "1").picture() == "[궈] 권투"
-  expect session.ask(catalog, ["backspace"]).picture() == "[구] 국가 권투"
+  var app = App(sample())
+  expect picture(app.ask(presses("43"))) == "hangul: [그] 개그, 한글, 국가, 권투"
+  expect picture(app.ask("press 2")) == "hangul: [구] 국가, 권투"
+  expect picture(app.ask("press 2")) == "hangul: [규] 권투"
+  expect picture(app.ask("press 1")) == "hangul: [궈] 권투"
+  expect picture(app.ask("backspace")) == "hangul: [구] 국가, 권투"
 }
 
 test "`next` separates two letters of one key" {
-  catalog = sample()
-  var session = opened(catalog)
-  _ = session.press(catalog, "4324")
-  _ = session.ask(catalog, ["next"])
-  expect session.press(catalog, "412").picture() == "국[가] 국가"
+  var app = App(sample())
+  _ = app.ask("{presses("4324")}, next")
+  expect picture(app.ask(presses("412"))) == "hangul: 국[가] 국가"
 
-  session = opened(catalog)
-  expect session.press(catalog, "4324412").picture() == "[구카]"
+  expect picture(app.ask("open, {presses("4324412")}")) == "hangul: [구카]"
 }
 
 test "an open letter settles nothing" {
-  catalog = sample()
-  var session = opened(catalog)
-  expect session.press(catalog, "0125").picture() == "[안]"
-  for shown in ["안ㅅ", "않", "안ㅆ"] {
-    expect session.press(catalog, "8").picture() == "[{shown}]"
-  }
+  var app = App(sample())
+  expect picture(app.ask(presses("0125"))) == "hangul: [안]"
+  for shown in ["안ㅅ", "않", "안ㅆ"] { expect picture(app.ask("press 8")) == "hangul: [{shown}]" }
 
-  expect session.ask(catalog, ["backspace"]).picture() == "[안]"
-  expect session.press(catalog, "12").picture() == "[아나]"
-  expect session.ask(catalog, ["next"]).picture() == "아[나]"
+  expect picture(app.ask("backspace")) == "hangul: [안]"
+  expect picture(app.ask(presses("12"))) == "hangul: [아나]"
+  expect picture(app.ask("next")) == "hangul: 아[나]"
 }
 
 test "choosing keeps the list that an open letter had, until that mode is left" {
-  catalog = sample()
-  var session = opened(catalog)
-  expect session.press(catalog, "42").picture() == "[ㄱㆍ] 거미 고래"
-  for line in ["mode choose", "mode choose", "press *"] {
-    expect session.ask(catalog, [line]).picture() == "ㄱㆍ[] 거미 고래"
+  var app = App(sample())
+  expect picture(app.ask(presses("42"))) == "hangul: [ㄱㆍ] 거미, 고래"
+  for _ in 0..2 {
+    expect picture(app.ask("mode choose")) == "choose: ㄱㆍ[] 거미, 고래"
   }
 
-  var choosing = copy session
-  expect choosing.ask(catalog, ["down", "select"]).chosen == "고래"
+  expect picture(app.ask("press *")) == "bad_key: ㄱㆍ[] 거미, 고래"
 
-  left = session.ask(catalog, each(["mode hangul"], ["mode cursor", "mode choose"], ["close"]))
-  expect left.picture() == "ㄱㆍ[] 개그 거미 고래 가족 국가 권투 꽃길 한글"
+  var choosing = copy app
+  expect choosing.ask("down, select").chosen == "고래"
+
+  (leaving, mode) =
+    each(("mode hangul", "hangul"), ("mode cursor, mode choose", "choose"), ("close", "closed"))
+  expect picture(app.ask(leaving))
+    == "{mode}: ㄱㆍ[] 개그, 거미, 고래, 가족, 국가, 권투, 꽃길, 한글"
 }
 
 test "Latin letters go round, and 0 and 1 are typed at once" {
-  catalog = sample()
-  var session = opened(catalog)
-  _ = session.ask(catalog, ["mode latin"])
-  expect session.press(catalog, "2").picture() == "[a] CSI BTS"
-  expect session.press(catalog, "2").picture() == "[b] BTS CSI"
-  expect session.press(catalog, "2").picture() == "[c] CSI"
-  expect session.press(catalog, "7777").picture() == "c[s] CSI"
-  expect session.press(catalog, "1").picture() == "cs1[]"
+  var app = App(sample())
+  _ = app.ask("mode latin")
+  expect picture(app.ask("press 2")) == "latin: [a] CSI, BTS"
+  expect picture(app.ask("press 2")) == "latin: [b] BTS, CSI"
+  expect picture(app.ask("press 2")) == "latin: [c] CSI"
+  expect picture(app.ask(presses("7777"))) == "latin: c[s] CSI"
+  expect picture(app.ask("press 1")) == "latin: cs1[]"
 }
 
 test "`type` closes the letter, unless it's refused" {
-  catalog = sample()
-  var session = opened(catalog)
-  first = session.press(catalog, "4")
-  for line in ["press *", "type a"] {
-    expect session.ask(catalog, [line]) == Reply { ..first, error: "bad_key" }
-  }
+  var app = App(sample())
+  first = app.ask("press 4")
+  for line in ["press *", "type a"] { expect app.ask(line) == Reply { ..first, error: "bad_key" } }
 
-  expect session.ask(catalog, ["mode hangul"]) == first
-  expect session.press(catalog, "4").unfinished == "ㅋ"
-  expect session.ask(catalog, ["type ㅗ"]).picture() == "[코] 코난"
-  expect session.ask(catalog, ["mode cursor", "press 4"]).mode == "hangul"
-  expect session.ask(catalog, ["mode cursor", "next"]).error == "wrong_mode"
+  expect app.ask("mode hangul") == first
+  expect app.ask("press 4").unfinished == "ㅋ"
+  expect picture(app.ask("type ㅗ")) == "hangul: [코] 코난"
+  expect app.ask("mode cursor, press 4").mode == "hangul"
+  expect app.ask("mode cursor, next").error == "wrong_mode"
 }
 
 test "a full field refuses the press that would add a character" {
-  catalog = sample()
-  var session = opened(catalog, "open {"가".repeat(499)}")
-  expect session.press(catalog, "4126").unfinished == "갇"
-  expect session.press(catalog, "6").unfinished == "같"
+  var app = App(sample(), "가".repeat(499))
+  expect app.ask(presses("4126")).unfinished == "갇"
+  expect app.ask("press 6").unfinished == "같"
 
-  refused = session.press(catalog, "6")
+  refused = app.ask("press 6")
   expect refused.error == "field_full" and refused.unfinished == "같"
-  expect session.ask(catalog, ["backspace"]).unfinished == "가"
+  expect app.ask("backspace").unfinished == "가"
 }
 
 test "among the later letters, any match from the start comes first, and then shorter titles" {
-  catalog = Catalog.parse("아코\n아까\n코코아\n까치\n아코까\n까아아코\n코아아가")
-  var session = opened(catalog)
-  expect session.press(catalog, "4").picture()
-    == "[ㄱ] 코아아가 까치 코코아 까아아코 아코 아까 아코까"
+  var app = App(Catalog.parse("아코\n아까\n코코아\n까치\n아코까\n까아아코\n코아아가"))
+  expect picture(app.ask("press 4"))
+    == "hangul: [ㄱ] 코아아가, 까치, 코코아, 까아아코, 아코, 아까, 아코까"
 }
 
 // ## Going back to typing
 
-// The last reply to these requests: its error or else its mode, its text with what's unfinished in
-// brackets at the cursor, and its matches.
-fn outcome(requests: Str, catalog: Catalog = sample()) -> Text {
-  var session = Session.new()
-  reply = session.ask(catalog, requests.split(',').map(line => line.trim()))
-  expect reply.mode == "choose" or (reply.highlight is none and reply.skipped is none)
-
-  chars = reply.settled.char_list()
-  before = Text.from_chars(chars[..reply.cursor])
-  after = Text.from_chars(chars[reply.cursor..])
-  text = "{before}[{reply.unfinished}]{after}"
-  "{reply.error else reply.mode}: {text} {reply.matches.join(" ")}".trim()
-}
-
 test "a letter goes back to typing, and starts a new syllable" {
-  expect outcome("open, type ㄱ, mode choose, down, type ㅈ") == "hangul: ㄱ[ㅈ] 가족"
-  expect outcome("open, type ㄱ, mode cursor, type ㅓ") == "hangul: ㄱ[ㅓ] 거미"
+  var app = App(sample())
+  expect picture(app.ask("open, type ㄱ, mode choose, down, type ㅈ")) == "hangul: ㄱ[ㅈ] 가족"
+  expect picture(app.ask("open, type ㄱ, mode cursor, type ㅓ")) == "hangul: ㄱ[ㅓ] 거미"
 }
 
 test "a press fills the gap at the cursor" {
-  var requests = "open 글, mode cursor, home"
+  var app = App(sample(), "글")
+  _ = app.ask("mode cursor, home")
   for (digit, shown) in [(8, "ㅅ"), (8, "ㅎ"), (1, "히"), (2, "하"), (5, "한")] {
-    requests += ", press {digit}"
-    expect outcome(requests) == "hangul: [{shown}]글 한글"
+    expect picture(app.ask("press {digit}")) == "hangul: [{shown}]글 한글"
   }
 }
 
 test "a press goes back to Latin, by way of both other modes" {
-  expect outcome("open, mode latin, type c, mode cursor, mode choose, press 7") == "latin: c[p] CSI"
-  expect outcome("open, mode latin, type c, mode choose, mode cursor, press 1") == "latin: c1[]"
+  var app = App(sample())
+  expect picture(app.ask("open, mode latin, type c, mode cursor, mode choose, press 7"))
+    == "latin: c[p] CSI"
+  expect picture(app.ask("open, mode latin, type c, mode choose, mode cursor, press 1"))
+    == "latin: c1[]"
 }
 
 test "a press doesn't continue the letter whose list was kept" {
-  expect outcome("open, press 4, mode choose")
-    == "choose: ㄱ[] 개그 거미 고래 가족 국가 권투 꽃길 한글 코난"
-  expect outcome("open, press 4, mode choose, press 4") == "hangul: ㄱ[ㄱ] 개그 국가"
-  expect outcome("open, press 4, press 2, mode choose, press 1")
-    == "hangul: ㄱㆍ[ㅣ] 꽃길 개그 가족 국가"
+  var app = App(sample())
+  expect picture(app.ask("open, press 4, mode choose"))
+    == "choose: ㄱ[] 개그, 거미, 고래, 가족, 국가, 권투, 꽃길, 한글, 코난"
+  expect picture(app.ask("open, press 4, mode choose, press 4")) == "hangul: ㄱ[ㄱ] 개그, 국가"
+  expect picture(app.ask("open, press 4, press 2, mode choose, press 1"))
+    == "hangul: ㄱㆍ[ㅣ] 꽃길, 개그, 가족, 국가"
 }
 
 test "Backspace goes back to typing from `choose`, and removes a whole character" {
+  var app = App(sample())
   choosing = "open, type ㅎ, type ㅏ, type ㄴ, type ㄱ, type ㅗ, mode choose"
-  expect outcome(choosing) == "choose: 한고[]"
-  expect outcome("{choosing}, backspace") == "hangul: 한[] 한글"
-  expect outcome("open c, mode latin, press 7, mode choose, backspace") == "latin: c[] CSI"
+  expect picture(app.ask(choosing)) == "choose: 한고[]"
+  expect picture(app.ask("{choosing}, backspace")) == "hangul: 한[] 한글"
+  expect picture(app.ask("open c, mode latin, press 7, mode choose, backspace")) == "latin: c[] CSI"
 }
 
 test "Backspace goes back to typing even with nothing to remove" {
-  expect outcome("open 가, mode cursor, home, mode choose, down, backspace")
-    == "hangul: []가 가족 국가"
+  var app = App(sample())
+  expect picture(app.ask("open 가, mode cursor, home, mode choose, down, backspace"))
+    == "hangul: []가 가족, 국가"
 }
 
 test "a space goes back to typing, but in `cursor`, Backspace and `next` don't" {
+  var app = App(sample())
   spaced = "open 한글, mode cursor, left, space"
-  expect outcome(spaced) == "hangul: 한 []글 한글"
-  expect outcome("{spaced}, mode cursor, backspace") == "cursor: 한[]글 한글"
-  expect outcome("{spaced}, mode cursor, backspace, next") == "wrong_mode: 한[]글 한글"
+  expect picture(app.ask(spaced)) == "hangul: 한 []글 한글"
+  expect picture(app.ask("{spaced}, mode cursor, backspace")) == "cursor: 한[]글 한글"
+  expect picture(app.ask("{spaced}, mode cursor, backspace, next")) == "wrong_mode: 한[]글 한글"
 }
 
 test "after `select` or `open`, the typing mode is Hangul" {
+  var app = App(sample())
   choosing = "open, mode latin, type b, mode choose"
-  expect outcome("{choosing}, select") == "hangul: BTS[] BTS"
-  expect outcome("{choosing}, {each("select", "open BTS")}, mode cursor, press 4")
+  expect picture(app.ask("{choosing}, select")) == "hangul: BTS[] BTS"
+  expect picture(app.ask("{choosing}, {each("select", "open BTS")}, mode cursor, press 4"))
     == "hangul: BTS[ㄱ]"
 }
 
 test "a key that's refused doesn't go back to typing, or lose the list or the highlight" {
   start = "가".repeat(499)
-  catalog = Catalog.parse("{start}고\n{start}코")
-  var session = opened(catalog, "open {start}")
-  _ = session.press(catalog, "4")
-  shown = session.ask(catalog, each(["mode choose", "down"], ["mode cursor", "left"]))
+  var app = App(Catalog.parse("{start}고\n{start}코"))
+  _ = app.ask("open {start}, press 4")
+  shown = app.ask(each("mode choose, down", "mode cursor, left"))
   expect shown.mode == "cursor" or shown.highlight == 1
 
   for line in ["type a", "type 漢", "press *"] {
-    expect session.ask(catalog, [line]) == Reply { ..shown, error: "bad_key" }
+    expect app.ask(line) == Reply { ..shown, error: "bad_key" }
   }
 
   for line in ["type ㅗ", "space", "press 4"] {
-    expect session.ask(catalog, [line]) == Reply { ..shown, error: "field_full" }
+    expect app.ask(line) == Reply { ..shown, error: "field_full" }
   }
 }
 
@@ -390,30 +328,27 @@ fn programs() -> Catalog {
   )
 }
 
-fn listed(requests: [Str]) -> List<Text> {
-  var session = Session.new()
-  reply = session.ask(programs(), requests)
-  expect reply.total == reply.matches.size
-  reply.matches
-}
-
 test "a title's lone ㅣ or ㅡ may be typed or left out" {
   text = each("뉴스속보", "ㄴㅅㅅㅂ", "뉴스|속보", "뉴스ㅣ속보")
-  expect listed(["open {text}"]) == ["뉴스ㅣ속보"]
-  expect listed(["open 뉴스", "press 8"]) == ["뉴스ㅣ속보"]
-  expect listed(["open 무한도전 특집"]) == ["무한도전ㅡ특집"]
-  expect outcome("open, type ㄴ, type ㅠ, type ㅅ, type ㅡ, type ㅣ, type ㅅ", programs())
+  var app = App(programs())
+  expect picture(app.ask("open {text}")) == "hangul: {text}[] 뉴스ㅣ속보"
+  expect picture(app.ask("open 뉴스, press 8")) == "hangul: 뉴스[ㅅ] 뉴스ㅣ속보"
+  expect picture(app.ask("open 무한도전 특집")) == "hangul: 무한도전 특집[] 무한도전ㅡ특집"
+  expect picture(app.ask("open, type ㄴ, type ㅠ, type ㅅ, type ㅡ, type ㅣ, type ㅅ"))
     == "hangul: 뉴[싓] 뉴스ㅣ속보"
 }
 
 test "a title matches from its start without the bar that it begins with" {
-  expect listed(["open 속보"]) == ["ㅣ속보ㅣ오늘 날씨", "뉴스ㅣ속보", "긴급 속보"]
-  expect listed(["open 속보오늘"]) == ["ㅣ속보ㅣ오늘 날씨"]
+  var app = App(programs())
+  expect picture(app.ask("open 속보")) == "hangul: 속보[] ㅣ속보ㅣ오늘 날씨, 뉴스ㅣ속보, 긴급 속보"
+  expect picture(app.ask("open 속보오늘")) == "hangul: 속보오늘[] ㅣ속보ㅣ오늘 날씨"
 }
 
 test "other lone vowels have to be typed, and the viewer's own ㅣ isn't ignored" {
-  expect listed([each("open ㄴㄱ", "open 긴급ㅣ속보")]).is_empty()
-  expect listed(["open ㄴㅠㄱ"]) == ["뉴ㅠ가"]
+  var app = App(programs())
+  text = each("ㄴㄱ", "긴급ㅣ속보")
+  expect picture(app.ask("open {text}")) == "hangul: {text}[]"
+  expect picture(app.ask("open ㄴㅠㄱ")) == "hangul: ㄴㅠㄱ[] 뉴ㅠ가"
 }
 
 type Part = syllable(SyllableCode) | bar | dash
@@ -439,44 +374,43 @@ test "a title matches at every key and press, whichever of its bars are entered"
 
   catalog = Catalog.parse(title)
   pad = plain_pad("hangul")
-  var typing = opened(catalog), pressing = opened(catalog)
+  var typing = App(catalog), pressing = App(catalog)
   for key in keys {
-    expect typing.answer_at_once(:type_key(key), catalog).matches == [title]
+    expect typing.ask("type {key}").matches == [title]
     presses = pad.keys().first_where(each => pad[each] == "{key}") else panic("not on the pad")
-    for digit in presses.chars { expect pressing.press(catalog, "{digit}").matches == [title] }
-    expect pressing.ask(catalog, ["next"]).matches == [title]
+    for digit in presses.chars { expect pressing.ask("press {digit}").matches == [title] }
+    expect pressing.ask("next").matches == [title]
   }
 }
 
 // ## Pausing on the number pad
 
 test "`next` leaves dots open, but `close` doesn't" {
-  catalog = programs()
-  var session = opened(catalog, "open 오징")
-  halfway = session.press(catalog, "02")
-  expect halfway.picture() == "오징[ㅇㆍ] 오징어 게임"
-  expect session.ask(catalog, ["next"]) == halfway
+  var app = App(programs(), "오징")
+  halfway = app.ask(presses("02"))
+  expect picture(halfway) == "hangul: 오징[ㅇㆍ] 오징어 게임"
+  expect app.ask("next") == halfway
 
-  var closing = copy session
-  expect closing.ask(catalog, ["close"]).settled == "오징ㅇㆍ"
-  expect session.press(catalog, "1").picture() == "오징[어] 오징어 게임"
+  var closing = copy app
+  expect closing.ask("close").settled == "오징ㅇㆍ"
+  expect picture(app.ask("press 1")) == "hangul: 오징[어] 오징어 게임"
 }
 
 test "a vowel can be paused after each dot, but not after ㅣ" {
-  expect outcome("open, press 4, press 2, next, press 2, next, press 3", programs())
-    == "hangul: [교]"
-  expect outcome("open, press 4, press 1, next, press 2", programs()) == "hangul: [기ㆍ]"
+  var app = App(programs())
+  expect picture(app.ask("open, press 4, press 2, next, press 2, next, press 3")) == "hangul: [교]"
+  expect picture(app.ask("open, press 4, press 1, next, press 2")) == "hangul: [기ㆍ]"
 }
 
 test "no reply depends on whether the viewer paused while dots were showing" (seed: u64) {
   catalog = sample()
-  var rng = random.new(seed), steady = opened(catalog), pausing = opened(catalog)
+  var rng = random.new(seed), steady = App(catalog), pausing = App(catalog)
   for _ in 0..60 {
     line = rng.choice(pad_commands) else panic("no commands")
-    reply = steady.ask(catalog, [line])
-    expect pausing.ask(catalog, [line]) == reply
+    reply = steady.ask(line)
+    expect pausing.ask(line) == reply
     if reply.unfinished.ends_with("ㆍ") {
-      expect pausing.ask(catalog, ["next"]) == Reply { ..reply, error: none }
+      expect pausing.ask("next") == Reply { ..reply, error: none }
     }
   }
 }
@@ -714,11 +648,10 @@ const plain_commands: List<Text> = "ㄱㄹㅅㅂㅎㄸㅏㅗㅣㅡ1a".char_list(
 
 test "a long session agrees with the plain version after every request" (seed: u64) {
   catalog = Catalog.parse("가\n갈고리\n1a")
-  var session = Session.new(), plain = PlainField {}, rng = random.new(seed)
-  _ = session.ask(catalog, ["open"])
+  var app = App(catalog), plain = PlainField {}, rng = random.new(seed)
   for _ in 0..200 {
     line = rng.choice(plain_commands) else panic("no commands")
-    reply = session.ask(catalog, [line])
+    reply = app.ask(line)
     plain.run(line)
     expect reply.settled == Text.from_chars(plain.text)
     expect reply.unfinished.char_list().first() == plain_block(plain.letters)
@@ -743,7 +676,7 @@ test "sessions on the number pad agree with the plain version after every reques
   catalog = Catalog.parse(titles.join("\n"))
   for _ in 0..12 {
     text = rng.choice(["", "", "ㄱ", "가", "ㅏ", "ㄴ가"]) else panic("no texts")
-    var session = opened(catalog, "open {text}")
+    var app = App(catalog, text)
     var plain = PlainField { text: text.char_list(), cursor: text.char_count() }
     var lines: List<Text> = if rng.below(2) == 0 {
       ["mode cursor", "home", "mode hangul"]
@@ -756,7 +689,7 @@ test "sessions on the number pad agree with the plain version after every reques
     }
 
     for line in lines {
-      reply = session.ask(catalog, [line])
+      reply = app.ask(line)
       plain.run(line)
       plain.expect_reply(reply, catalog)
     }
@@ -770,7 +703,7 @@ test "a title that's pressed correctly matches at every press, and gives what ty
   title = title_of(pieces)
   catalog = Catalog.parse(title)
   pad = plain_pad("hangul")
-  var pressing = opened(catalog), typing = opened(catalog)
+  var pressing = App(catalog), typing = App(catalog)
   for piece in pieces {
     keys = hangul.spelling(piece.char())
     var letters =
@@ -781,14 +714,12 @@ test "a title that's pressed correctly matches at every press, and gives what ty
 
     for i, letter in letters {
       presses = pad.keys().first_where(each => pad[each] == letter) else panic("not on the pad")
-      if piece.has_slip and i == 0 {
-        _ = pressing.ask(catalog, ["press 8", "press 8", "backspace"])
-      }
+      if piece.has_slip and i == 0 { _ = pressing.ask("press 8, press 8, backspace") }
 
-      for digit in presses.chars { expect pressing.press(catalog, "{digit}").matches == [title] }
+      for digit in presses.chars { expect pressing.ask("press {digit}").matches == [title] }
       var typed = Reply {}
-      for key in letter.chars { typed = typing.answer_at_once(:type_key(key), catalog) }
-      if i > 0 or letters.size == 1 { expect pressing.ask(catalog, ["next"]) == typed }
+      for key in letter.chars { typed = typing.ask("type {key}") }
+      if i > 0 or letters.size == 1 { expect pressing.ask("next") == typed }
     }
   }
 }
