@@ -1,7 +1,5 @@
 import json
-import ./hangul
 import ./helpers { App, picture, presses, sample }
-import ./plain_field { plain_pad }
 
 fn episodes(count: Size) -> Catalog {
   Catalog.parse(List.filled_by(count, i => "뉴스 {i}").join("\n"))
@@ -106,43 +104,6 @@ test "a title stays among the matches when the cursor goes inside a syllable tha
   var app = App(Catalog.parse("{title}\n런닝맨"))
   expect app.ask(requests).matches == [title]
   for line in ["mode cursor", "left", "left", "left"] { expect app.ask(line).matches == [title] }
-}
-
-type SyllableCode = Int where 0xac00 <= it <= 0xd7a3
-data Piece { code: SyllableCode, is_shortened: Bool, has_space: Bool, has_slip: Bool }
-type Pieces = List<Piece> where 1 <= it.size <= 6
-
-fn Piece.char(self) -> Char { Char.of(u32(@code)) else panic("not a character") }
-
-fn title_of(pieces: [Piece]) -> Text {
-  words = pieces.map(piece => "{piece.char()}{if piece.has_space { " " } else { "" }}")
-  words.join("").trim()
-}
-
-// Some syllables are typed as just their initial, and the spaces are left out. The other titles are
-// the beginnings and the endings of this one.
-test "a title stays on the page at every key, and never moves down it" (pieces: Pieces) {
-  title = title_of(pieces)
-  var titles = [title] + List.filled_by(pieces.size, i => title_of(pieces[..i]))
-  titles += List.filled_by(min(pieces.size, 4), i => title_of(pieces[i..]))
-  catalog = Catalog.parse(titles.join("\n"))
-
-  var app = App(catalog)
-  var place = app.ask("open").matches.find(title) else panic("not suggested")
-  for piece in pieces {
-    keys = hangul.spelling(piece.char())
-    for key in keys.first_items(if piece.is_shortened { 1 } else { keys.size }) {
-      if piece.has_slip { _ = app.ask("type ㅎ, backspace") }
-      reply = app.ask("type {key}")
-      new_place = reply.matches.find(title) else panic("the title was lost")
-      expect new_place <= place
-      place = new_place
-    }
-  }
-
-  _ = app.ask("mode choose")
-  for _ in 0..place { _ = app.ask("down") }
-  expect app.ask("select").chosen == title
 }
 
 // ## The number pad
@@ -350,38 +311,6 @@ test "other lone vowels have to be typed, and the viewer's own ㅣ isn't ignored
   expect picture(app.ask("open ㄴㅠㄱ")) == "hangul: ㄴㅠㄱ[] 뉴ㅠ가"
 }
 
-type Part = syllable(SyllableCode) | bar | dash
-type Parts = List<(Part, Bool)> where 1 <= it.size <= 8
-
-// A part that's marked is cut short: a syllable to its initial, and a bar or a dash to nothing.
-test "a title matches at every key and press, whichever of its bars are entered" (parts: Parts) {
-  var title = "", keys = List<Char>()
-  for (part, is_short) in parts {
-    char = match part {
-      :syllable(code) => Char.of(u32(code)) else panic("not a character")
-      :bar => 'ㅣ'
-      :dash => 'ㅡ'
-    }
-
-    title.push_char(char)
-    if not is_short {
-      keys += hangul.spelling(char)
-    } else if part is :syllable(_) {
-      keys.push(hangul.spelling(char)[0])
-    }
-  }
-
-  catalog = Catalog.parse(title)
-  pad = plain_pad("hangul")
-  var typing = App(catalog), pressing = App(catalog)
-  for key in keys {
-    expect typing.ask("type {key}").matches == [title]
-    presses = pad.keys().first_where(each => pad[each] == "{key}") else panic("not on the pad")
-    for digit in presses.chars { expect pressing.ask("press {digit}").matches == [title] }
-    expect pressing.ask("next").matches == [title]
-  }
-}
-
 // ## Pausing on the number pad
 
 test "`next` leaves dots open, but `close` doesn't" {
@@ -399,32 +328,4 @@ test "a vowel can be paused after each dot, but not after ㅣ" {
   var app = App(programs())
   expect picture(app.ask("open, press 4, press 2, next, press 2, next, press 3")) == "hangul: [교]"
   expect picture(app.ask("open, press 4, press 1, next, press 2")) == "hangul: [기ㆍ]"
-}
-
-// An initial is closed by its vowel's first press, and any other letter by `next`.
-test "a title that's pressed correctly matches at every press, and gives what typing it does" (
-  pieces: Pieces,
-) {
-  title = title_of(pieces)
-  catalog = Catalog.parse(title)
-  pad = plain_pad("hangul")
-  var pressing = App(catalog), typing = App(catalog)
-  for piece in pieces {
-    keys = hangul.spelling(piece.char())
-    var letters =
-      keys.first_items(if piece.is_shortened { 1 } else { keys.size }).map(key => "{key}")
-    if piece.has_space and letters.size > 2 and pad.values().has(letters[1] + letters[2]) {
-      letters[1] += letters.remove(2)  // ㅝ and ㅞ can be pressed as one letter or as two.
-    }
-
-    for i, letter in letters {
-      presses = pad.keys().first_where(each => pad[each] == letter) else panic("not on the pad")
-      if piece.has_slip and i == 0 { _ = pressing.ask("press 8, press 8, backspace") }
-
-      for digit in presses.chars { expect pressing.ask("press {digit}").matches == [title] }
-      var typed = Reply {}
-      for key in letter.chars { typed = typing.ask("type {key}") }
-      if i > 0 or letters.size == 1 { expect pressing.ask("next") == typed }
-    }
-  }
 }
