@@ -1,9 +1,76 @@
+// Examples of what an app sends, and what it's told. drawn_titles.tests and drawn_sessions.tests
+// try sessions at random, and main.tests tries them over the network.
 import json
 import ./helpers { App, picture, presses, sample }
 
 fn episodes(count: Size) -> Catalog {
   Catalog.parse(List.filled_by(count, i => "뉴스 {i}").join("\n"))
 }
+
+fn programs() -> Catalog {
+  Catalog.parse(
+    "뉴스ㅣ속보\n무한도전ㅡ특집\nㅣ속보ㅣ오늘 날씨\n긴급 속보\n뉴ㅠ가\n오징어 게임\n고래"
+  )
+}
+
+// ## Finding titles
+
+test "a title with a lone vowel stays among the matches while its initials are typed" {
+  var app = App(Catalog.parse("뉴ㅠ가"))
+  for line in ["open", "type ㄴ", "type ㅠ", "type ㄱ", "type ㅏ"] {
+    expect app.ask(line).matches == ["뉴ㅠ가"]
+  }
+}
+
+// The slip leaves 가ㄴ도, and the look at the suggestions leaves 뭏ㅏㄴ. Both have the title's
+// keys.
+test "a title stays among the matches when the cursor goes inside a syllable that was split" {
+  (title, requests) = each(
+    ("간도", "open, type ㄱ, type ㅏ, type ㄴ, type ㅏ, backspace, type ㄷ, type ㅗ"),
+    ("무한도전", "open, type ㅁ, type ㅜ, type ㅎ, mode choose, mode hangul, type ㅏ, type ㄴ"),
+  )
+  var app = App(Catalog.parse("{title}\n런닝맨"))
+  expect app.ask(requests).matches == [title]
+  for line in ["mode cursor", "left", "left", "left"] { expect app.ask(line).matches == [title] }
+}
+
+test "a title's lone ㅣ or ㅡ may be typed or left out" {
+  text = each("뉴스속보", "ㄴㅅㅅㅂ", "뉴스|속보", "뉴스ㅣ속보")
+  var app = App(programs())
+  expect picture(app.ask("open {text}")) == "hangul: {text}[] 뉴스ㅣ속보"
+  expect picture(app.ask("open 뉴스, press 8")) == "hangul: 뉴스[ㅅ] 뉴스ㅣ속보"
+  expect picture(app.ask("open 무한도전 특집")) == "hangul: 무한도전 특집[] 무한도전ㅡ특집"
+  expect picture(app.ask("open, type ㄴ, type ㅠ, type ㅅ, type ㅡ, type ㅣ, type ㅅ"))
+    == "hangul: 뉴[싓] 뉴스ㅣ속보"
+}
+
+test "a title matches from its start without the bar that it begins with" {
+  var app = App(programs())
+  expect picture(app.ask("open 속보")) == "hangul: 속보[] ㅣ속보ㅣ오늘 날씨, 뉴스ㅣ속보, 긴급 속보"
+  expect picture(app.ask("open 속보오늘")) == "hangul: 속보오늘[] ㅣ속보ㅣ오늘 날씨"
+}
+
+test "other lone vowels have to be typed, and the viewer's own ㅣ isn't ignored" {
+  var app = App(programs())
+  text = each("ㄴㄱ", "긴급ㅣ속보")
+  expect picture(app.ask("open {text}")) == "hangul: {text}[]"
+  expect picture(app.ask("open ㄴㅠㄱ")) == "hangul: ㄴㅠㄱ[] 뉴ㅠ가"
+}
+
+test "invisible marks at a line's ends make no repeated or blank title" {
+  catalog = Catalog.parse(
+    "\u{feff}무한도전\n런닝맨\n\u{feff}무한도전\n\u{200b}\n \u{3164}\n\u{2060} 런닝맨\u{200b}\n"
+      + "\u{feff}도깨비\n대\u{200b}장금"
+  )
+  var app = App(catalog)
+  all = app.ask("open")
+  expect all.matches == ["도깨비", "대\u{200b}장금", "런닝맨", "무한도전"] and all.total == 4
+
+  chosen = app.ask("open 도깨, mode choose, select")
+  expect chosen.chosen == "도깨비" and chosen.cursor == 3
+}
+
+// ## Choosing a title
 
 test "the highlight reaches every match, a page at a time, and stops at the ends" {
   var app = App(episodes(23))
@@ -53,57 +120,6 @@ test "a title is only chosen in `choose`, and the cursor isn't moved there" {
   expect app.ask("mode choose, left").error == "wrong_mode"
   expect app.ask("type a").error == "bad_key"
   expect app.ask("close").settled == "뉴"
-}
-
-test "invisible marks at a line's ends make no repeated or blank title" {
-  catalog = Catalog.parse(
-    "\u{feff}무한도전\n런닝맨\n\u{feff}무한도전\n\u{200b}\n \u{3164}\n\u{2060} 런닝맨\u{200b}\n"
-      + "\u{feff}도깨비\n대\u{200b}장금"
-  )
-  var app = App(catalog)
-  all = app.ask("open")
-  expect all.matches == ["도깨비", "대\u{200b}장금", "런닝맨", "무한도전"] and all.total == 4
-
-  chosen = app.ask("open 도깨, mode choose, select")
-  expect chosen.chosen == "도깨비" and chosen.cursor == 3
-}
-
-// Everything that Unicode or Python takes for the end of a line.
-const line_endings = "\n\u{b}\u{c}\r\u{1c}\u{1d}\u{1e}\u{85}\u{2028}\u{2029}"
-
-test "a reply is one line to any app, and reads back unchanged, whatever text it has" {
-  pieces = "{line_endings}\\\"u가‧".char_list()
-  text = "가{each(pieces)}{each(pieces)}나"
-  catalog = Catalog.parse(text) catch _ { Catalog.parse("가나") }
-  var app = App(catalog)
-  for request in ["open {text}", "press 4", "backspace", "mode choose", "left", "select", "close"] {
-    reply = app.ask(request)
-    line = reply.line()
-    expect line.char_list().find_where(char => line_endings.contains("{char}"))
-      == line.char_count() - 1
-    expect json.decode<Reply>(line) == reply
-  }
-}
-
-// ## Typing a title
-
-test "a title with a lone vowel stays among the matches while its initials are typed" {
-  var app = App(Catalog.parse("뉴ㅠ가"))
-  for line in ["open", "type ㄴ", "type ㅠ", "type ㄱ", "type ㅏ"] {
-    expect app.ask(line).matches == ["뉴ㅠ가"]
-  }
-}
-
-// The slip leaves 가ㄴ도, and the look at the suggestions leaves 뭏ㅏㄴ. Both have the title's
-// keys.
-test "a title stays among the matches when the cursor goes inside a syllable that was split" {
-  (title, requests) = each(
-    ("간도", "open, type ㄱ, type ㅏ, type ㄴ, type ㅏ, backspace, type ㄷ, type ㅗ"),
-    ("무한도전", "open, type ㅁ, type ㅜ, type ㅎ, mode choose, mode hangul, type ㅏ, type ㄴ"),
-  )
-  var app = App(Catalog.parse("{title}\n런닝맨"))
-  expect app.ask(requests).matches == [title]
-  for line in ["mode cursor", "left", "left", "left"] { expect app.ask(line).matches == [title] }
 }
 
 // ## The number pad
@@ -201,6 +217,23 @@ test "among the later letters, any match from the start comes first, and then sh
     == "hangul: [ㄱ] 코아아가, 까치, 코코아, 까아아코, 아코, 아까, 아코까"
 }
 
+test "`next` leaves dots open, but `close` doesn't" {
+  var app = App(programs(), "오징")
+  halfway = app.ask(presses("02"))
+  expect picture(halfway) == "hangul: 오징[ㅇㆍ] 오징어 게임"
+  expect app.ask("next") == halfway
+
+  var closing = copy app
+  expect closing.ask("close").settled == "오징ㅇㆍ"
+  expect picture(app.ask("press 1")) == "hangul: 오징[어] 오징어 게임"
+}
+
+test "a vowel can be paused after each dot, but not after ㅣ" {
+  var app = App(programs())
+  expect picture(app.ask("open, press 4, press 2, next, press 2, next, press 3")) == "hangul: [교]"
+  expect picture(app.ask("open, press 4, press 1, next, press 2")) == "hangul: [기ㆍ]"
+}
+
 // ## Going back to typing
 
 test "a letter goes back to typing, and starts a new syllable" {
@@ -280,52 +313,21 @@ test "a key that's refused doesn't go back to typing, or lose the list or the hi
   }
 }
 
-// ## Bars and dashes
+// ## Replies
 
-fn programs() -> Catalog {
-  Catalog.parse(
-    "뉴스ㅣ속보\n무한도전ㅡ특집\nㅣ속보ㅣ오늘 날씨\n긴급 속보\n뉴ㅠ가\n오징어 게임\n고래"
-  )
-}
+// Everything that Unicode or Python takes for the end of a line.
+const line_endings = "\n\u{b}\u{c}\r\u{1c}\u{1d}\u{1e}\u{85}\u{2028}\u{2029}"
 
-test "a title's lone ㅣ or ㅡ may be typed or left out" {
-  text = each("뉴스속보", "ㄴㅅㅅㅂ", "뉴스|속보", "뉴스ㅣ속보")
-  var app = App(programs())
-  expect picture(app.ask("open {text}")) == "hangul: {text}[] 뉴스ㅣ속보"
-  expect picture(app.ask("open 뉴스, press 8")) == "hangul: 뉴스[ㅅ] 뉴스ㅣ속보"
-  expect picture(app.ask("open 무한도전 특집")) == "hangul: 무한도전 특집[] 무한도전ㅡ특집"
-  expect picture(app.ask("open, type ㄴ, type ㅠ, type ㅅ, type ㅡ, type ㅣ, type ㅅ"))
-    == "hangul: 뉴[싓] 뉴스ㅣ속보"
-}
-
-test "a title matches from its start without the bar that it begins with" {
-  var app = App(programs())
-  expect picture(app.ask("open 속보")) == "hangul: 속보[] ㅣ속보ㅣ오늘 날씨, 뉴스ㅣ속보, 긴급 속보"
-  expect picture(app.ask("open 속보오늘")) == "hangul: 속보오늘[] ㅣ속보ㅣ오늘 날씨"
-}
-
-test "other lone vowels have to be typed, and the viewer's own ㅣ isn't ignored" {
-  var app = App(programs())
-  text = each("ㄴㄱ", "긴급ㅣ속보")
-  expect picture(app.ask("open {text}")) == "hangul: {text}[]"
-  expect picture(app.ask("open ㄴㅠㄱ")) == "hangul: ㄴㅠㄱ[] 뉴ㅠ가"
-}
-
-// ## Pausing on the number pad
-
-test "`next` leaves dots open, but `close` doesn't" {
-  var app = App(programs(), "오징")
-  halfway = app.ask(presses("02"))
-  expect picture(halfway) == "hangul: 오징[ㅇㆍ] 오징어 게임"
-  expect app.ask("next") == halfway
-
-  var closing = copy app
-  expect closing.ask("close").settled == "오징ㅇㆍ"
-  expect picture(app.ask("press 1")) == "hangul: 오징[어] 오징어 게임"
-}
-
-test "a vowel can be paused after each dot, but not after ㅣ" {
-  var app = App(programs())
-  expect picture(app.ask("open, press 4, press 2, next, press 2, next, press 3")) == "hangul: [교]"
-  expect picture(app.ask("open, press 4, press 1, next, press 2")) == "hangul: [기ㆍ]"
+test "a reply is one line to any app, and reads back unchanged, whatever text it has" {
+  pieces = "{line_endings}\\\"u가‧".char_list()
+  text = "가{each(pieces)}{each(pieces)}나"
+  catalog = Catalog.parse(text) catch _ { Catalog.parse("가나") }
+  var app = App(catalog)
+  for request in ["open {text}", "press 4", "backspace", "mode choose", "left", "select", "close"] {
+    reply = app.ask(request)
+    line = reply.line()
+    expect line.char_list().find_where(char => line_endings.contains("{char}"))
+      == line.char_count() - 1
+    expect json.decode<Reply>(line) == reply
+  }
 }
