@@ -19,7 +19,6 @@ data Piece {
   is_shortened: Bool,    // A syllable is cut to its initial, and a bar to nothing.
   has_slip: Bool,        // The viewer begins with a wrong letter, and takes it back.
   joins_pair: Bool,      // ㅝ or ㅞ is pressed as one letter, and not as two.
-  // `next` follows the initial, though the vowel's first press would close it.
   closes_initial: Bool,  // `next` follows the initial, though its vowel would close it.
 }
 

@@ -3,6 +3,8 @@
 import json
 import ./helpers { App, picture, presses, sample }
 
+const shipped_titles: Str = embed "../titles.txt"
+
 fn episodes(count: Size) -> Catalog {
   Catalog.parse(List.filled_by(count, i => "뉴스 {i}").join("\n"))
 }
@@ -57,6 +59,43 @@ test "other lone vowels have to be typed, and the viewer's own ㅣ isn't ignored
   expect picture(app.ask("open ㄴㅠㄱ")) == "hangul: ㄴㅠㄱ[] 뉴ㅠ가"
 }
 
+test "bars that are left out still count among a title's letters" {
+  var app = App(Catalog.parse("나가\nㅣㅣㅣ가\n가나다\n가나"))
+  expect app.ask("open 가").matches == ["가나", "ㅣㅣㅣ가", "가나다", "나가"]
+}
+
+test "a lone pair's first letter is only enough in its usual form" {
+  usual = "간ㅘ나"
+  half_width = "간\u{ffcd}나"
+  var app = App(Catalog.parse("{usual}\n{half_width}"))
+  expect app.ask("open 간ㅘ나").matches == [usual, half_width]
+  expect app.ask("open 간ㅗ나").matches == [usual]
+  expect app.ask("open ㅏ나").matches == [half_width]
+}
+
+test "a conjoining pair counts as two separate letters too" {
+  var app = App(Catalog.parse("간\u{116a}나"))
+  expect app.ask("open 간ㅗ나").total == 0 and app.ask("open ㅏ나").total == 1
+}
+
+test "Chinese characters count for nothing, in a title or in the field" {
+  var app = App(Catalog.parse("영웅시대\n英雄"))
+  expect app.ask("open 영웅").matches == ["영웅시대"]
+  expect app.ask("open 英雄").matches == ["英雄", "영웅시대"]
+}
+
+test "the two sides of the cursor may match in either order" {
+  var app = App(Catalog.parse(shipped_titles))
+  expect app.ask("open 전무").total == 0
+  expect app.ask("mode cursor, left").matches == ["무한도전"]
+}
+
+test "only the text before the cursor counts for matching from the start" {
+  var app = App(Catalog.parse(shipped_titles))
+  expect app.ask("open 도전").matches == ["도전 골든벨", "정도전", "무한도전"]
+  expect app.ask("mode cursor, home").matches == ["정도전", "무한도전", "도전 골든벨"]
+}
+
 test "invisible marks at a line's ends make no repeated or blank title" {
   catalog = Catalog.parse(
     "\u{feff}무한도전\n런닝맨\n\u{feff}무한도전\n\u{200b}\n \u{3164}\n\u{2060} 런닝맨\u{200b}\n"
@@ -86,6 +125,33 @@ test "the highlight reaches every match, a page at a time, and stops at the ends
   }
 
   expect app.ask("up, mode choose, select").chosen == "뉴스 21"
+}
+
+test "the pages run on from the letter that's shown to those that it can become" {
+  shown = List.filled_by(9, i => "가{i + 1}")
+  var app = App(Catalog.parse("카1\n카2\n카3\n{shown.join("\n")}"))
+  first = app.ask("press 4")
+  expect first.total == 12 and first.matches == shown + ["카1"]
+
+  _ = app.ask("mode choose")
+  second = app.ask(List.filled(10, "down").join(", "))
+  expect second.matches == ["카2", "카3"] and second.skipped == 10 and second.highlight == 0
+
+  back = app.ask("up")
+  expect back.skipped == 0 and back.highlight == 9
+  expect app.ask("select").chosen == "카1"
+}
+
+test "a decomposed title is chosen as the catalog has it, and composed in the field" {
+  decomposed = "\u{1112}\u{1161}\u{11ab}"
+  var app = App(Catalog.parse("{decomposed}\n한"))
+  expect app.ask("open").total == 1
+
+  selected = app.ask("mode choose, select")
+  expect selected.chosen == decomposed and selected.settled == "\u{d55c}" and selected.cursor == 1
+
+  erased = app.ask("backspace")
+  expect erased.settled == "" and erased.unfinished == ""
 }
 
 test "leaving the choice keeps the text, and goes back to the first page" {
@@ -314,6 +380,14 @@ test "a key that's refused doesn't go back to typing, or lose the list or the hi
 }
 
 // ## Replies
+
+test "the cursor and Backspace go by code point" {
+  var app = App(Catalog.parse("영웅시대\n英雄"))
+  expect app.ask("open 🇰🇷").cursor == 2
+
+  halved = app.ask("backspace")
+  expect halved.settled == "\u{1f1f0}" and halved.cursor == 1
+}
 
 // Everything that Unicode or Python takes for the end of a line.
 const line_endings = "\n\u{b}\u{c}\r\u{1c}\u{1d}\u{1e}\u{85}\u{2028}\u{2029}"
