@@ -1,16 +1,17 @@
 // The titles that can be suggested, and the order that they're suggested in.
 import unicode
+import ./correct_typing { beginning_is_typed, is_typed_from, keys_join, typed_text_matches }
 import ./field { Field, OpenLetter, composed, unfitness }
 import ./hangul { spelled }
 import ./keypad { PadLetter }
-import ./matching {
-  Endings, Placing, Stroke, is_match_anywhere, is_match_at, is_typed_from, simplified,
-}
+import ./matching { Endings, Placing, is_match_anywhere, is_match_at }
 import ./refusal { Refusal }
+import ./simplifying { search_keys, simplified }
+import ./strokes { Stroke, strokes_of, title_strokes }
 
 // `text` is as the catalog gives it, so that an app can look the title up by it.
 pub type Title { pub readonly text: Text, strokes: List<Stroke> }
-  claim @strokes == matching.title_strokes(composed(@text))
+  claim @strokes == title_strokes(composed(@text))
   // A title fits in a field, since it goes there when it's chosen.
   claim unfitness(@text) is none
 
@@ -83,7 +84,7 @@ pub fn Catalog.parse(text: Str) -> Catalog fails UnfitTitle {
     title = trimmed(line)
     filled = Field.new(title) catch reason { fail UnfitTitle { line_number: index + 1, reason } }
     if title.is_empty() or not seen.add(filled.settled_text()) { continue }
-    titles.push(Title { text: title, strokes: matching.strokes_of(filled.before) })
+    titles.push(Title { text: title, strokes: strokes_of(filled.before) })
   }
 
   titles.sort_by_int(title => title.strokes.size)
@@ -196,8 +197,8 @@ pub fn Catalog.search(self, field: Field, pause: fn(Size)) -> List<Size> {
   }
 
   shows_letter = not (field.searched_letter()?.letter.is_dots() else false)
-  rest = matching.search_keys(field.after)
-  query = Query.new(matching.search_keys(field.up_to_cursor()), rest)
+  rest = search_keys(field.after)
+  query = Query.new(search_keys(field.up_to_cursor()), rest)
   later = field.searched_letter().map(open => LaterLetters.new(open, rest))
   var shown = Group {}, others = Group {}
   for position, title in @titles {
@@ -281,13 +282,13 @@ proof fn typed_title_is_placed(title: Title, before: [Char], after: [Char]) {
     placing(title, simplified(spelled(before)), simplified(spelled(after))) != :absent
   }
 
-  matching.typed_text_matches(before, composed(title.text))
-  matching.typed_text_matches(after, composed(title.text))
-  matching.typed_text_matches(before + after, composed(title.text))
+  typed_text_matches(before, composed(title.text))
+  typed_text_matches(after, composed(title.text))
+  typed_text_matches(before + after, composed(title.text))
 
   // If it's the whole text that's right, then so is its part before the cursor.
-  matching.keys_join(before, after)
-  matching.beginning_is_typed(before, after, composed(title.text))
+  keys_join(before, after)
+  beginning_is_typed(before, after, composed(title.text))
 }
 
 proof fn pressed_title_is_placed(title: Title, open: OpenLetter, wanted: PadLetter, after: [Char]) {
@@ -299,7 +300,7 @@ proof fn pressed_title_is_placed(title: Title, open: OpenLetter, wanted: PadLett
   }
 
   typed_title_is_placed(title, open.stem() + wanted.keys(), after)
-  matching.keys_join(open.stem(), wanted.keys())
+  keys_join(open.stem(), wanted.keys())
 }
 
 type Group { from_start: List<Size> = [], from_inside: List<Size> = [] }
@@ -331,7 +332,7 @@ fn Query.place(self, title: Title) -> Placing {
 // ## The letters that an open one can still become
 
 fn later_keys(open: OpenLetter) -> List<List<Char>> {
-  open.letter.later().map(letter => matching.search_keys(letter.keys()))
+  open.letter.later().map(letter => search_keys(letter.keys()))
 }
 
 type LaterLetters {
@@ -349,7 +350,7 @@ type LaterLetters {
   }
 
 fn LaterLetters.new(open: OpenLetter, rest: [Char]) -> LaterLetters {
-  stem = matching.search_keys(open.stem())
+  stem = search_keys(open.stem())
   endings = later_keys(open)
   LaterLetters {
     rest,

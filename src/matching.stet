@@ -2,103 +2,7 @@
 // no difference which syllable a consonant is attached to: 뭏 is ㅁㅜㅎ, which is how 무한 begins.
 part proofs/matching
 
-import text_search
-import unicode
-import ./hangul { Block, spelled }
-import ./letters { Consonant, Final, Letter, Medial }
-
-// ## Keys
-
-// The keys that a search compares, with no spaces, punctuation, accents or capitals.
-pub fn search_keys(text: [Char]) -> List<Char> {
-  claim result == simplified(spelled(text))
-
-  var keys = List<Char>()
-  for at, char in text {
-    invariant keys == simplified(spelled(text[..at]))
-
-    keys.append(char_keys(char))
-  }
-
-  keys
-}
-
-pub spec fn simplified(keys: [Char]) -> [Char] { keys.flat_map(key => simplify(key)) }
-
-spec fn keys_for(char: Char) -> [Char] { simplified(hangul.spelling(char)) }
-
-fn char_keys(char: Char) -> List<Char> {
-  claim result == keys_for(char)
-
-  hangul.spelling(char).flat_map(key => simplify(key))
-}
-
-// Whatever can't be typed, such as an emoji or a Chinese character, counts for nothing.
-fn simplify(key: Char) -> List<Char> {
-  if Letter.of(key) is not none { return [key] }
-  if unicode.is_punctuation_or_symbol(key) { return [] }  // or ™ would become "tm"
-  plain = unicode.nfkd("{key}")
-  if conjoining_keys.get(plain) is some(keys) { return keys }
-  text_search.fold(plain).char_list().filter(char => char is 'a'..='z' | '0'..='9')
-}
-
-// The keys for each of Unicode's conjoining letters, which NFKD turns every other form of a Hangul
-// letter into. A consonant has one as an initial and another as a final.
-const conjoining_keys: Map<Text, List<Char>> = Map.of_pairs(
-  Consonant.all.map(each => (unicode.nfkd("{each.char}"), List.filled(1, each.char)))
-    + Medial.all.map(each => (unicode.nfkd("{each.char}"), each.letters()))
-    + Final.all.map(each => (unicode.nfkd("{each.char}"), each.letters()))
-    + Final.all.map(each => (conjoining_final(each), each.letters()))
-)
-
-fn conjoining_final(final: Final) -> Text {
-  "{Char.of(u32(0x11a8 + Int(final))) else panic("every final is a character")}"
-}
-
-// ## Titles
-
-// One of a title's keys. Each is an initial, apart from the vowel and the final of a Hangul block.
-// A ㅣ or ㅡ that stands alone is optional, since the title may be using it for a bar or a dash.
-pub data Stroke { key: Char, is_initial: Bool, is_optional: Bool }
-
-// Whether keys that begin with this one could match from here.
-fn Stroke.may_take(self, key: Char) -> Bool { @key == key or @is_optional }
-
-pub spec fn is_prefix(part: [Char], whole: [Char]) -> Bool {
-  part.size <= whole.size and whole[..part.size] == part
-}
-
-pub spec fn title_strokes(title: [Char]) -> [Stroke] { title.flat_map(char => char_strokes(char)) }
-
-spec fn char_strokes(char: Char) -> [Stroke] {
-  keys = keys_for(char)
-  range_list(0, keys.size).map(i => Stroke {
-    key: keys[i],
-    is_initial: i == 0 or Block.of(char) is none,
-    is_optional: keys is ['ㅣ' | 'ㅡ'],
-  })
-}
-
-pub fn strokes_of(title: [Char]) -> List<Stroke> {
-  claim result == title_strokes(title)
-
-  var strokes = List<Stroke>()
-  for at, char in title {
-    invariant strokes == title_strokes(title[..at])
-
-    is_block = Block.of(char) is not none
-    keys = char_keys(char)
-    for i, key in keys {
-      strokes.push(Stroke {
-        key,
-        is_initial: i == 0 or not is_block,
-        is_optional: keys is ['ㅣ' | 'ㅡ'],
-      })
-    }
-  }
-
-  strokes
-}
+import ./strokes { Stroke }
 
 // Whether the keys match the title from the stroke at `at`. Each key is followed by the next stroke
 // or, if it was an initial, by the next initial. So each syllable may be typed in full or as just
@@ -117,7 +21,7 @@ pub spec fn is_match_at(strokes: [Stroke], at: Int, keys: [Char]) -> Bool {
       or (stroke.is_initial and is_match_at(strokes, initial_from(strokes, at + 1), keys[1..])))
 }
 
-spec fn initial_from(strokes: [Stroke], at: Int) -> Int {
+pub spec fn initial_from(strokes: [Stroke], at: Int) -> Int {
   decreases strokes.size - at
   claim at <= result <= max(at, strokes.size)
   claim if 0 <= result < strokes.size { strokes[result].is_initial }
@@ -442,43 +346,4 @@ fn Endings.ends_at(self, strokes: [Stroke], at: Size) -> Bool {
   }
 
   false
-}
-
-// ## Typing a title correctly
-
-// Whether `short` is the title with any of its syllables cut down to their initial consonants, and
-// any lone ㅣ or ㅡ left out. So ㅁ한ㄷ전특집 is 무한도전ㅡ특집.
-pub spec fn is_shorthand(short: [Char], title: [Char]) -> Bool {
-  decreases title.size
-
-  char = title.first() else return short.is_empty()
-  if char is 'ㅣ' | 'ㅡ' and is_shorthand(short, title[1..]) { return true }
-  typed = short.first() else return false
-  (typed == char or initial_of(char) == typed) and is_shorthand(short[1..], title[1..])
-}
-
-spec fn initial_of(char: Char) -> Char? {
-  match try Block.of(char) {
-    :open(initial, _) | :closed(initial, _, _) => initial.char
-    :consonant(_) | :vowel(_) => none
-  }
-}
-
-// Whether the text's keys begin some shorthand of the title, from one of its characters on. Only
-// the order of the keys counts, and not the syllables that they've been put in.
-pub spec fn is_typed_from(text: [Char], title: [Char]) -> Bool {
-  any start in 0..=title.size {
-    any short: List<Char> {
-      is_shorthand(short, title[start..])
-        and is_prefix(simplified(spelled(text)), simplified(spelled(short)))
-    }
-  }
-}
-
-// So that includes the keys of the title so far, exactly as they're pressed, and no keys at all.
-pub proof fn spelling_is_correct(text: [Char], title: List<Char>) {
-  claim if is_prefix(spelled(text), spelled(title)) { is_typed_from(text, title) }
-
-  simplifying_keeps_prefix(spelled(text), spelled(title))
-  prove is_shorthand(title, title[0..])
 }

@@ -1,3 +1,6 @@
+import ./simplifying { search_keys }
+import ./strokes { strokes_of }
+
 fn finds(typed: Str, title: Str) -> Bool {
   matches_anywhere(strokes_of(title.char_list()), search_keys(typed.char_list()))
 }
@@ -60,45 +63,9 @@ expect finds("1ㅂ2ㅇ", "1박 2일") and finds("놀면뭐하니", "놀면 뭐�
 expect finds("snl코", "SNL 코리아") and finds("POKEM", "Pokémon")
 expect finds("시즌ii", "시즌Ⅱ") and finds("lego무비", "LEGO™ 무비") and finds("서유", "新 서유기")
 
-// A numeral counts as its digits or letters, and a symbol as nothing.
-expect compared("①Ⅱ㎞") == "1ii"
-
 // Unicode doesn't split these letters into a plain one and an accent.
 expect finds("bjorn", "Bjørn") and finds("lodz", "Łódź") and finds("dao", "Đảo")
 expect finds("kirmizi", "Kırmızı") and finds("aeon", "Æon Flux") and finds("strasse", "Straße")
-
-// A search compares the right keys for every letter that stands alone, and for all of ASCII.
-fn compared(text: Str) -> Text { Text.from_chars(search_keys(text.char_list())) }
-
-expect compared("ㄳㄵㄶㄺㄻㄼㄽㄾㄿㅀㅄ") == "ㄱㅅㄴㅈㄴㅎㄹㄱㄹㅁㄹㅂㄹㅅㄹㅌㄹㅍㄹㅎㅂㅅ"
-expect compared("ㅘㅙㅚㅝㅞㅟㅢ") == "ㅗㅏㅗㅐㅗㅣㅜㅓㅜㅔㅜㅣㅡㅣ"
-
-expect compared(Text.from_chars(List.filled_by(128, code => Char(u8(code)))))
-  == "0123456789" + "abcdefghijklmnopqrstuvwxyz".repeat(2)
-
-test "no letter of the keyboard is ignored or taken for another" {
-  letters = "ㄱㄲㄴㄷㄸㄹㅁㅂㅃㅅㅆㅇㅈㅉㅊㅋㅌㅍㅎㅏㅐㅑㅒㅓㅔㅕㅖㅗㅛㅜㅠㅡㅣ"
-  expect compared(letters) == letters
-}
-
-// Unicode says which characters are forms of one letter, so this needs no table of its own.
-test "every form of a Hangul letter has that letter's keys" {
-  letters = List.filled_by(51, i => "{Char.of(u32(0x3131 + i)) else panic("not a character")}")
-  keys = Map.of(letters, letter => (unicode.nfkd(letter), compared(letter)))
-  for code in 0..0x1_0000 {
-    char = Char.of(u32(code)) else continue
-    if unicode.is_letter(char) and keys.get(unicode.nfkd("{char}")) is some(expected) {
-      expect compared("{char}") == expected
-    }
-  }
-}
-
-test "every syllable has the same keys when it's taken apart" {
-  for code in 0xac00..=0xd7a3 {
-    syllable = "{Char.of(u32(code)) else panic("not a character")}"
-    expect compared(unicode.nfd(syllable)) == compared(syllable)
-  }
-}
 
 // ## A plain version
 

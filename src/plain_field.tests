@@ -3,6 +3,8 @@
 import ./catalog { Catalog }
 import ./matching
 import ./protocol { Reply }
+import ./simplifying { search_keys }
+import ./strokes { strokes_of }
 
 // ## Syllables
 
@@ -203,14 +205,14 @@ fn PlainField.searches(self) -> List<List<Text>> {
 
 // This takes the matching of one text and one title as given. matching.tests has a version of that.
 fn PlainField.matches(self, catalog: Catalog) -> List<Text> {
-  rest = matching.search_keys(@text[@cursor..])
+  rest = search_keys(@text[@cursor..])
   var found = List<Text>()
   for texts in @searches() {
     var from_start = List<Text>(), from_inside = List<Text>()
     for text in texts {
-      keys = matching.search_keys(text.char_list())
+      keys = search_keys(text.char_list())
       for title in catalog.titles {
-        strokes = matching.strokes_of(title.text.char_list())
+        strokes = strokes_of(title.text.char_list())
         if not [rest, keys + rest].any(each => matching.matches_anywhere(strokes, each)) {
           continue
         }
