@@ -1,10 +1,11 @@
 // The titles that can be suggested, and the order that they're suggested in.
 import unicode
 import ./correct_typing { beginning_is_typed, is_typed_from, keys_join, typed_text_matches }
+import ./endings { Endings, Placing }
 import ./field { Field, OpenLetter, composed, unfitness }
 import ./hangul { spelled }
 import ./keypad { PadLetter }
-import ./matching { Endings, Placing, is_match_anywhere, is_match_at }
+import ./matching { is_match_anywhere, is_match_at }
 import ./refusal { Refusal }
 import ./simplifying { search_keys, simplified }
 import ./strokes { Stroke, strokes_of, title_strokes }

@@ -1,3 +1,4 @@
+import ./endings { Endings }
 import ./simplifying { search_keys }
 import ./strokes { strokes_of }
 
