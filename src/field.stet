@@ -10,6 +10,15 @@ pub const max_size = 500  // in characters, counting the unfinished one
 
 pub type Mode = hangul | latin | cursor | choose
 
+// The alphabet that this mode types, if it types one.
+pub fn Mode.alphabet(self) -> Alphabet? {
+  match self {
+    :hangul => :hangul
+    :latin => :latin
+    :cursor | :choose => none
+  }
+}
+
 // The letter that's being pressed on the number pad, and what the field had before its first press.
 pub data OpenLetter { letter: PadLetter, before: List<Char>, unfinished: Block? }
 
@@ -18,17 +27,16 @@ pub data OpenLetter { letter: PadLetter, before: List<Char>, unfinished: Block? 
 // settled.
 pub type Field {
   pub readonly mode: Mode = :hangul,
-  pub readonly typing_mode: Mode = :hangul,  // whichever of hangul and latin it was last in
-  pub readonly before: List<Char>,           // the text before the cursor
-  pub readonly unfinished: Block? = none,    // which is shown at the cursor
-  pub readonly after: List<Char> = [],       // the settled text after the cursor
-  pub readonly highlight: Size = 0,          // which of the matches is highlighted, while choosing
+  pub readonly alphabet: Alphabet = :hangul,  // that of the last mode that had one
+  pub readonly before: List<Char>,            // the text before the cursor
+  pub readonly unfinished: Block? = none,     // which is shown at the cursor
+  pub readonly after: List<Char> = [],        // the settled text after the cursor
+  pub readonly highlight: Size = 0,           // which of the matches is highlighted, while choosing
   pub readonly open: OpenLetter? = none,
   pub readonly kept: OpenLetter? = none,  // while choosing, the letter that was open until then
 }
   claim @before.size + (if @unfinished is none { 0 } else { 1 }) + @after.size <= max_size
-  claim @typing_mode is :hangul | :latin
-  claim @mode == @typing_mode or @mode is :cursor | :choose
+  claim @mode.alphabet() == @alphabet or @mode is :cursor | :choose
   claim @unfinished is none or @mode is :hangul
   claim @highlight == 0 or @mode is :choose
   claim @kept is none or @mode is :choose
@@ -94,28 +102,37 @@ fn Field.is_full(self) -> Bool { @up_to_cursor().size + @after.size >= max_size 
 
 // ## Typing
 
+// The mode that a key takes the field back to.
+fn Field.typing_mode(self) -> Mode {
+  claim result.alphabet() == @alphabet
+
+  match @alphabet {
+    :hangul => :hangul
+    :latin => :latin
+  }
+}
+
 // The field as a key finds it, which is back in its typing mode.
 pub spec fn Field.resumed(self) -> Field {
-  claim result.has_switched(self, @typing_mode)
+  claim result.has_switched(self, @typing_mode())
 
-  Field { ..self, mode: @typing_mode, highlight: 0, kept: none }
+  Field { ..self, mode: @typing_mode(), highlight: 0, kept: none }
 }
 
 // Spaces, digits and punctuation can be typed with either alphabet.
-fn Mode.has_key(self, key: Char) -> Bool {
+fn has_key(alphabet: Alphabet, key: Char) -> Bool {
   is_latin = key is 'a'..='z' | 'A'..='Z'
   is_ascii = key is ' '..='~'
-  match self {
+  match alphabet {
     :hangul => Letter.of(key) is not none or (is_ascii and not is_latin)
     :latin => is_ascii
-    :cursor | :choose => false
   }
 }
 
 // Why the field won't take this key, or none if it will. A full one still takes a letter that joins
 // its unfinished syllable.
 pub spec fn Field.key_refusal(self, key: Char) -> Refusal? {
-  if not @mode.has_key(key) { return :bad_key }
+  if not has_key(@alphabet, key) { return :bad_key }
   size = @before.size + (if @unfinished is none { 0 } else { 1 }) + @after.size
   joins = @unfinished is not none
     and Letter.of(key) is some(letter)
@@ -162,10 +179,10 @@ pub fn Field.type_key(edit self, key: Char) fails Refusal {
 
   claim if fails { identical(self, old self) }
 
-  if not @typing_mode.has_key(key) { fail Refusal.bad_key }
+  if not has_key(@alphabet, key) { fail Refusal.bad_key }
 
   var typed = copy self  // so that a key which doesn't fit leaves the mode as it was
-  typed.set_mode(@typing_mode)
+  typed.set_mode(@typing_mode())
   typed.insert(key)
   self = typed
 }
@@ -205,7 +222,7 @@ fn Field.type_letter(edit self, letter: Letter) fails Refusal {
 // is removed whole, except that ㅝ and ㅞ leave their ㅜ.
 pub spec fn Field.has_erased(self, was: Field) -> Bool {
   if @after != was.after or @mode != was.mode or @open is not none { return false }
-  if @typing_mode != was.typing_mode { return false }
+  if @alphabet != was.alphabet { return false }
   if was.open is some(open) {
     if open.letter.is_pair() {
       return @before == open.before + settled_by(open.unfinished, 'ㅜ')
@@ -226,7 +243,7 @@ pub spec fn Field.has_erased(self, was: Field) -> Bool {
 pub fn Field.backspace(edit self) {
   claim @has_erased(if old @mode is :choose { (old self).resumed() } else { old self })
 
-  if @mode is :choose { @set_mode(@typing_mode) }
+  if @mode is :choose { @set_mode(@typing_mode()) }
   if @open is some(open) and not open.letter.is_pair() { return @remove_open_letter() }
   @open = none
   if @unfinished is some(block) {
@@ -249,14 +266,6 @@ pub fn Field.settle(edit self) {
 }
 
 // ## The number pad
-
-pub fn Mode.alphabet(self) -> Alphabet? {
-  match self {
-    :hangul => :hangul
-    :latin => :latin
-    :cursor | :choose => none
-  }
-}
 
 // What the viewer saw up to the cursor before the letter's first press.
 pub fn OpenLetter.stem(self) -> List<Char> {
@@ -287,7 +296,7 @@ spec fn Field.opened_by(self, digit: Char) -> OpenLetter? {
     return OpenLetter { ..open, letter }
   }
 
-  letter = try PadLetter.of(try @mode.alphabet(), "{digit}")
+  letter = try PadLetter.of(@alphabet, "{digit}")
   OpenLetter { letter, before: @before, unfinished: @unfinished }
 }
 
@@ -328,15 +337,14 @@ pub fn Field.press(edit self, digit: Char) fails Refusal {
 
   claim if fails { identical(self, old self) }
 
-  alphabet = @typing_mode.alphabet() else panic("a typing mode has an alphabet")
   if digit is not '0'..='9' { fail Refusal.bad_key }
 
   var pressed = copy self  // so that a letter which doesn't fit leaves the field as it was
-  pressed.set_mode(@typing_mode)
+  pressed.set_mode(@typing_mode())
   if @open?.letter.continued(digit) is some(letter) {
     pressed.remove_open_letter()
     pressed.open_letter(letter)
-  } else if PadLetter.of(alphabet, "{digit}") is some(letter) {
+  } else if PadLetter.of(@alphabet, "{digit}") is some(letter) {
     pressed.open_letter(letter)
   } else {
     pressed.type_key(digit)
@@ -391,7 +399,7 @@ pub fn Field.close_letter(edit self) fails Refusal {
 // syllable.
 pub spec fn Field.has_switched(self, was: Field, mode: Mode) -> Bool {
   @mode == mode
-    and @typing_mode == (if mode is :hangul | :latin { mode } else { was.typing_mode })
+    and @alphabet == (mode.alphabet() else was.alphabet)
     and @up_to_cursor() == was.up_to_cursor()
     and @after == was.after
     and if mode == was.mode {
@@ -411,7 +419,7 @@ pub fn Field.set_mode(edit self, mode: Mode) {
   kept = if mode is :choose { copy @open } else { none }
   @settle()
   @mode = mode
-  if mode is :hangul | :latin { @typing_mode = mode }
+  if mode.alphabet() is some(alphabet) { @alphabet = alphabet }
   @kept = kept
   @highlight = 0
 }
@@ -420,7 +428,7 @@ pub type Move = left | right | home | end
 
 // Whether this has the text of `was`, with the cursor where the move takes it.
 pub spec fn Field.has_moved(self, was: Field, move: Move) -> Bool {
-  if @mode != was.mode or @typing_mode != was.typing_mode { return false }
+  if @mode != was.mode or @alphabet != was.alphabet { return false }
   @before + @after == was.before + was.after and match move {
     :left => @before.size == was.before.size - (if was.before.is_empty() { 0 } else { 1 })
     :right => @after.size == was.after.size - (if was.after.is_empty() { 0 } else { 1 })
@@ -460,7 +468,7 @@ pub spec fn Field.has_stepped(self, was: Field, direction: Direction, match_coun
   wanted = if direction is :up { was.highlight - 1 } else { was.highlight + 1 }
   is_stopped = if direction is :up { wanted < 0 } else { wanted >= match_count }
   @mode == was.mode
-    and @typing_mode == was.typing_mode
+    and @alphabet == was.alphabet
     and @before == was.before
     and @unfinished == was.unfinished
     and @after == was.after

@@ -19,19 +19,18 @@ test "only the letters of the keyboard are typed" {
   expect field.picture() == "가[]"
 }
 
-test "each mode takes the keys that README.md lists, and no others" {
+test "each alphabet has the keys that README.md lists, and no others" {
   punctuation = " !\"#$%&'()*+,-./:;<=>?@[\\]^_`\{|}~"
-  mode = each(Mode.all)
-  listed = match mode {
+  alphabet = each(Alphabet.all)
+  listed = match alphabet {
     :hangul =>
       "ㄱㄲㄴㄷㄸㄹㅁㅂㅃㅅㅆㅇㅈㅉㅊㅋㅌㅍㅎㅏㅐㅑㅒㅓㅔㅕㅖㅗㅛㅜㅠㅡㅣ0123456789{punctuation}"
     :latin => "abcdefghijklmnopqrstuvwxyzABCDEFGHIJKLMNOPQRSTUVWXYZ0123456789{punctuation}"
-    :cursor | :choose => ""
   }
 
   var taken = List<Char>()
   for code in 0..0x11_0000 {
-    if Char.of(u32(code)) is some(key) and mode.has_key(key) { taken.push(key) }
+    if Char.of(u32(code)) is some(key) and has_key(alphabet, key) { taken.push(key) }
   }
 
   expect taken == listed.char_list().sorted()
@@ -78,14 +77,14 @@ test "leaving Hangul settles the syllable once, however often the mode changes" 
 
 test "the typing mode is the last of Hangul and Latin, whatever modes follow it" {
   var field = Field.new("")
-  expect field.typing_mode == :hangul
+  expect field.typing_mode() == :hangul
 
   field.set_mode(each(Mode.all))
   last = each(Mode.hangul, Mode.latin)
   field.set_mode(last)
   for _ in 0..3 {
     field.set_mode(each(Mode.cursor, Mode.choose))
-    expect field.typing_mode == last
+    expect field.typing_mode() == last
   }
 }
 

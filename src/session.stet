@@ -37,8 +37,7 @@ pub fn Session.answer(edit self, request: Request, catalog: Catalog, pause: fn(S
 
   // The viewer stays with their alphabet until they ask for one, or start again.
   claim if old @field is some(was) and @field is some(now) {
-    now.typing_mode == was.typing_mode
-      or request is :set_mode(:hangul | :latin) | :open(_) | :select
+    now.alphabet == was.alphabet or request is :set_mode(:hangul | :latin) | :open(_) | :select
   }
 
   // The reply shows the field as it now is, or as it was left if this request closed it.
