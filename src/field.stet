@@ -91,8 +91,13 @@ pub fn Field.unfinished_text(self) -> Text {
 }
 
 // What the viewer sees up to the cursor.
-pub fn Field.up_to_cursor(self) -> List<Char> {
-  if @unfinished is some(block) { @before + [block.char()] } else { @before }
+pub fn Field.up_to_cursor(self) -> List<Char> { shown(@before, @unfinished) }
+
+// What the viewer saw up to the cursor before the letter's first press.
+pub fn OpenLetter.stem(self) -> List<Char> { shown(@before, @unfinished) }
+
+fn shown(before: [Char], unfinished: Block?) -> List<Char> {
+  if unfinished is some(block) { before + [block.char()] } else { before }
 }
 
 // The letter whose possibilities are among the matches.
@@ -267,11 +272,6 @@ pub fn Field.settle(edit self) {
 
 // ## The number pad
 
-// What the viewer saw up to the cursor before the letter's first press.
-pub fn OpenLetter.stem(self) -> List<Char> {
-  if @unfinished is some(block) { @before + [block.char()] } else { @before }
-}
-
 // The text before the cursor once the letter's keys have been typed, one after the other.
 spec fn OpenLetter.typed_before(self) -> [Char] {
   once = @before + settled_by(@unfinished, @letter.first)
@@ -343,9 +343,9 @@ pub fn Field.press(edit self, digit: Char) fails Refusal {
   pressed.set_mode(@typing_mode())
   if @open?.letter.continued(digit) is some(letter) {
     pressed.remove_open_letter()
-    pressed.open_letter(letter)
+    pressed.type_open_letter(letter)
   } else if PadLetter.of(@alphabet, "{digit}") is some(letter) {
-    pressed.open_letter(letter)
+    pressed.type_open_letter(letter)
   } else {
     pressed.type_key(digit)
   }
@@ -353,7 +353,8 @@ pub fn Field.press(edit self, digit: Char) fails Refusal {
   self = pressed
 }
 
-fn Field.open_letter(edit self, letter: PadLetter) fails Refusal {
+// Types the letter's keys, and leaves it open.
+fn Field.type_open_letter(edit self, letter: PadLetter) fails Refusal {
   proved require @mode.alphabet() == letter.alphabet
 
   open = OpenLetter { letter, before: @before, unfinished: @unfinished }
@@ -370,7 +371,7 @@ fn Field.remove_open_letter(edit self) {
 
 // Whether this is `was` with no letter open, and the same text. Dots aren't a letter yet, so they
 // stay as they were.
-pub spec fn Field.has_closed_letter(self, was: Field) -> Bool {
+pub spec fn Field.has_closed_letter_unless_dots(self, was: Field) -> Bool {
   if was.open is some(open) and open.letter.is_dots() { return self == was }
   @open is none
     and @mode == was.mode
@@ -379,11 +380,11 @@ pub spec fn Field.has_closed_letter(self, was: Field) -> Bool {
     and @after == was.after
 }
 
-pub fn Field.close_letter(edit self) fails Refusal {
+pub fn Field.close_letter_unless_dots(edit self) fails Refusal {
   claim if old @mode is :cursor | :choose {
     fails :wrong_mode
   } else {
-    succeeds and @has_closed_letter(old self)
+    succeeds and @has_closed_letter_unless_dots(old self)
   }
 
   claim if fails { identical(self, old self) }

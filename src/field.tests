@@ -139,7 +139,7 @@ test "the text after the cursor counts toward a full field" {
 fn Field.press_all(edit self, keys: Str) {
   for key in keys.chars {
     match key {
-      ',' => @close_letter()
+      ',' => @close_letter_unless_dots()
       '<' => @backspace()
       else => @press(key)
     }

@@ -80,27 +80,27 @@ fn Session.carry_out(edit self, request: Request, catalog: Catalog, pause: fn(Si
       closed.settle()
       return Reply { ..show(closed, catalog, pause), mode: "closed" }
     }
-    :type_key(key) => @open_field().type_key(key)
-    :press(digit) => @open_field().press(digit)
-    :next => @open_field().close_letter()
-    :backspace => @open_field().backspace()
-    :set_mode(mode) => @open_field().set_mode(mode)
-    :move_cursor(move) => @open_field().move_cursor(move)
+    :type_key(key) => @current_field().type_key(key)
+    :press(digit) => @current_field().press(digit)
+    :next => @current_field().close_letter_unless_dots()
+    :backspace => @current_field().backspace()
+    :set_mode(mode) => @current_field().set_mode(mode)
+    :move_cursor(move) => @current_field().move_cursor(move)
     :move_highlight(direction) => {
-      edit field = @open_field()
+      edit field = @current_field()
       field.move_highlight(direction, catalog.search(field, pause).size)
     }
     :select => {
-      edit field = @open_field()
+      edit field = @current_field()
       chosen = select(edit field, catalog, pause)
       return Reply { ..show(field, catalog, pause), chosen }
     }
   }
 
-  show(@open_field(), catalog, pause)
+  show(@current_field(), catalog, pause)
 }
 
-fn Session.open_field(self) -> edit Field fails Refusal { @field else fail Refusal.not_open }
+fn Session.current_field(self) -> edit Field fails Refusal { @field else fail Refusal.not_open }
 
 // Replaces the field's text with the highlighted title, and returns that title.
 fn select(edit field: Field, catalog: Catalog, pause: fn(Size)) -> Text fails Refusal {
@@ -125,9 +125,9 @@ fn select(edit field: Field, catalog: Catalog, pause: fn(Size)) -> Text fails Re
 // ## What each request does
 
 // Why the request has to be refused, or none if it has to be carried out.
-spec fn refusal_for(request: Request, open_field: Field?, catalog: Catalog) -> Refusal? {
+spec fn refusal_for(request: Request, current: Field?, catalog: Catalog) -> Refusal? {
   if request is :open(text) { return unfitness(text) }
-  field = open_field else return :not_open
+  field = current else return :not_open
   match request {
     :open(_) | :close | :backspace | :set_mode(_) => none
     :type_key(key) => field.resumed().key_refusal(key)
@@ -158,7 +158,7 @@ spec fn is_carried_out(
     :open(_) | :close => false
     :type_key(key) => now.has_typed(was.resumed(), key)
     :press(digit) => now.has_pressed(was.resumed(), digit)
-    :next => now.has_closed_letter(was)
+    :next => now.has_closed_letter_unless_dots(was)
     :backspace => now.has_erased(if was.mode is :choose { was.resumed() } else { was })
     :set_mode(mode) => now.has_switched(was, mode)
     :move_cursor(move) => now.has_moved(was, move)
