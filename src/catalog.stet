@@ -2,7 +2,7 @@
 import unicode
 import ./correct_typing { beginning_is_typed, is_typed_from, keys_join, typed_text_matches }
 import ./endings { Endings, Placing }
-import ./field { Field, OpenLetter, composed, unfitness }
+import ./field { Field, OpenLetter, composed, fitted, unfitness }
 import ./hangul { spelled }
 import ./keypad { PadLetter }
 import ./matching { is_match_anywhere, is_match_at }
@@ -83,9 +83,9 @@ pub fn Catalog.parse(text: Str) -> Catalog fails UnfitTitle {
     invariant has_no_repeats(titles)
 
     title = trimmed(line)
-    filled = Field.new(title) catch reason { fail UnfitTitle { line_number: index + 1, reason } }
-    if title.is_empty() or not seen.add(filled.settled_text()) { continue }
-    titles.push(Title { text: title, strokes: strokes_of(filled.before) })
+    chars = fitted(title) catch reason { fail UnfitTitle { line_number: index + 1, reason } }
+    if title.is_empty() or not seen.add(Text.from_chars(chars)) { continue }
+    titles.push(Title { text: title, strokes: strokes_of(chars) })
   }
 
   titles.sort_by_int(title => title.strokes.size)

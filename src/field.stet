@@ -55,6 +55,20 @@ pub spec fn unfitness(text: Str) -> Refusal? {
   if composed(text).size > max_size { :field_full } else { none }
 }
 
+// The characters that a field would hold for this text.
+pub fn fitted(text: Str) -> List<Char> fails Refusal {
+  claim if unfitness(text) is some(reason) {
+    fails reason
+  } else {
+    succeeds and result == composed(text)
+  }
+
+  chars = unicode.nfc(text).char_list()
+  if chars.any(char => unicode.category(char) is :control) { fail Refusal.bad_text }
+  if chars.size > max_size { fail Refusal.field_full }
+  chars
+}
+
 // Whether this is a new field for the text, with the cursor at its end.
 pub spec fn Field.is_new(self, text: Str) -> Bool {
   @mode is :hangul
@@ -71,10 +85,7 @@ pub fn Field.new(text: Str) -> Field fails Refusal {
     succeeds and result.is_new(text)
   }
 
-  chars = unicode.nfc(text).char_list()
-  if chars.any(char => unicode.category(char) is :control) { fail Refusal.bad_text }
-  if chars.size > max_size { fail Refusal.field_full }
-  Field { before: chars }
+  Field { before: fitted(text) }
 }
 
 // The settled text before the cursor.
