@@ -1,14 +1,18 @@
 // The titles that can be suggested, and how they're loaded. The parts define which of them match a
 // field, in what order, and then search for those.
-part catalog/order, catalog/search, proofs/catalog
+part catalog/order, catalog/search, catalog/later_letters, proofs/catalog
 
 import unicode
-import ./correct_typing { beginning_is_typed, is_typed_from, keys_join, typed_text_matches }
-import ./endings { Endings, Placing }
+import ./correct_typing {
+  beginning_is_typed, is_prefix, is_typed_from, keys_join, typed_text_matches,
+}
 import ./field { Field, OpenLetter, composed, fitted, unfitness }
 import ./hangul { spelled }
 import ./keypad { PadLetter }
-import ./matching { is_match_anywhere, is_match_at }
+import ./matching {
+  begins_with_key, is_match_anywhere, is_match_at, leads_to, match_begins_with_key,
+  matches_anywhere, matches_at,
+}
 import ./refusal { Refusal }
 import ./simplifying { search_keys, simplified }
 import ./strokes { Stroke, strokes_of, title_strokes }

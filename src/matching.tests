@@ -1,4 +1,3 @@
-import ./endings { Endings }
 import ./simplifying { search_keys }
 import ./strokes { strokes_of }
 
@@ -71,28 +70,28 @@ expect finds("kirmizi", "Kırmızı") and finds("aeon", "Æon Flux") and finds("
 // ## A plain version
 
 // Each syllable is written out by hand, and every way of shortening the title is tried.
-table Piece | char: Char | keys: Str {
-  ga        | '가'       | "ㄱㅏ"
-  gag       | '각'       | "ㄱㅏㄱ"
-  gags      | '갃'       | "ㄱㅏㄱㅅ"
-  go        | '고'       | "ㄱㅗ"
-  gwa       | '과'       | "ㄱㅗㅏ"
-  sa        | '사'       | "ㅅㅏ"
-  g         | 'ㄱ'       | "ㄱ"
-  s         | 'ㅅ'       | "ㅅ"
-  a         | 'ㅏ'       | "ㅏ"
-  wa        | 'ㅘ'       | "ㅗㅏ"
-  latin     | 'A'        | "a"
-  space     | ' '        | ""
-  gin       | '긴'       | "ㄱㅣㄴ"
-  geu       | '그'       | "ㄱㅡ"
-  bar       | 'ㅣ'       | "ㅣ"
-  dash      | 'ㅡ'       | "ㅡ"
-  ui        | 'ㅢ'       | "ㅡㅣ"
+pub table Piece | char: Char | keys: Str {
+  ga            | '가'       | "ㄱㅏ"
+  gag           | '각'       | "ㄱㅏㄱ"
+  gags          | '갃'       | "ㄱㅏㄱㅅ"
+  go            | '고'       | "ㄱㅗ"
+  gwa           | '과'       | "ㄱㅗㅏ"
+  sa            | '사'       | "ㅅㅏ"
+  g             | 'ㄱ'       | "ㄱ"
+  s             | 'ㅅ'       | "ㅅ"
+  a             | 'ㅏ'       | "ㅏ"
+  wa            | 'ㅘ'       | "ㅗㅏ"
+  latin         | 'A'        | "a"
+  space         | ' '        | ""
+  gin           | '긴'       | "ㄱㅣㄴ"
+  geu           | '그'       | "ㄱㅡ"
+  bar           | 'ㅣ'       | "ㅣ"
+  dash          | 'ㅡ'       | "ㅡ"
+  ui            | 'ㅢ'       | "ㅡㅣ"
 }
 
 // All of the pieces together would make too many texts.
-const common_pieces: List<Piece> = [
+pub const common_pieces: List<Piece> = [
   :ga,
   :gag,
   :gags,
@@ -107,9 +106,9 @@ const common_pieces: List<Piece> = [
   :space,
 ]
 
-const bar_pieces: List<Piece> = [:ga, :gin, :geu, :g, :bar, :dash, :ui]
+pub const bar_pieces: List<Piece> = [:ga, :gin, :geu, :g, :bar, :dash, :ui]
 
-fn plain_matches(typed: Str, title: [Piece]) -> Bool {
+pub fn plain_matches(typed: Str, title: [Piece]) -> Bool {
   piece = title.first() else return typed.is_empty()
   if piece.keys.starts_with(typed) { return true }
   if piece is :bar | :dash and plain_matches(typed, title[1..]) { return true }
@@ -119,7 +118,7 @@ fn plain_matches(typed: Str, title: [Piece]) -> Bool {
 }
 
 // Returns every list of these pieces, up to a size.
-fn all_texts(pieces: [Piece], max_size: Size) -> List<List<Piece>> {
+pub fn all_texts(pieces: [Piece], max_size: Size) -> List<List<Piece>> {
   var texts: List<List<Piece>> = [[]]
   for _ in 0..max_size {
     longer = texts.flat_map(text => pieces.map(piece => text + [piece]))
@@ -145,34 +144,6 @@ fn expect_agreement(typed_texts: [List<Piece>], titles: [List<Piece>]) {
       expect matches_anywhere(strokes[i], keys) == anywhere
     }
   }
-}
-
-fn expect_best_ending(stems: [List<Piece>], endings: [Str], titles: [List<Piece>]) {
-  strokes = titles.map(title => strokes_of(title.map(piece => piece.char)))
-  for stem in stems {
-    keys = stem.map(piece => piece.keys).join("")
-    together = Endings.new(keys.char_list(), endings.map(ending => ending.char_list()))
-    for i, title in titles {
-      place = together.place(strokes[i])
-      starts = List.filled_by(title.size + 1, at => {
-        endings.any(ending => plain_matches("{keys}{ending}", title[at..]))
-      })
-
-      expect (place is :from_start) == starts[0] and (place is not :absent) == starts.has(true)
-    }
-  }
-}
-
-test "several endings at once place a title as the best of them does alone" {
-  set_time_limit(120s)
-  endings = each(["ㅏ", "ㅗ"], ["ㅅ", "a"], ["ㅗㅏ", "ㄱㅅ"], ["ㄱ", ""])
-  expect_best_ending(all_texts([:g, :a, :go, :s], 3), endings, all_texts(common_pieces, 3))
-}
-
-test "several endings at once do so on titles with bars and dashes too" {
-  set_time_limit(120s)
-  endings = each(["ㅣ", "ㅏ"], ["ㄴ", "ㄱ"], ["ㅡㄱ", "ㄱㅣ"], ["ㄱ", ""])
-  expect_best_ending(all_texts([:g, :bar, :dash], 3), endings, all_texts(bar_pieces, 4))
 }
 
 test "matching agrees with the plain version on all short texts" {

@@ -4,6 +4,8 @@ part of catalog
 
 // ## The list
 
+type Placing = from_start | from_inside | absent
+
 // The text after the cursor is looked for separately, anywhere in the title, so that a title stays
 // among the matches while a gap in the middle of it is being filled. It may also just carry on from
 // the cursor, which can be inside one of the title's syllables, as in 가|ㄴ도 for 간도.

@@ -22,7 +22,8 @@ pub fn Catalog.search(self, field: Field, pause: fn(Size)) -> List<Size> {
   shows_letter = not (field.searched_letter()?.letter.is_dots() else false)
   rest = search_keys(field.after)
   query = Query.new(search_keys(field.up_to_cursor()), rest)
-  later = field.searched_letter().map(open => LaterLetters.new(open, rest))
+  later = field.searched_letter()
+    .map(open => LaterLetters.new(search_keys(open.stem()), later_keys(open), rest))
   var shown = Group {}, others = Group {}
   for position, title in @titles {
     invariant shown.from_start
@@ -68,8 +69,11 @@ fn Group.add(edit self, position: Size, place: Placing) {
   }
 }
 
-// The keys on each side of the cursor.
-type Query { typed: List<Char>, rest: List<Char>, whole: List<Char> }
+type Query {
+  typed: List<Char>,  // the keys before the cursor
+  rest: List<Char>,   // those after it
+  whole: List<Char>,
+}
   claim @whole == @typed + @rest
 
 fn Query.new(typed: [Char], rest: [Char]) -> Query { Query { typed, rest, whole: typed + rest } }
@@ -77,61 +81,8 @@ fn Query.new(typed: [Char], rest: [Char]) -> Query { Query { typed, rest, whole:
 fn Query.place(self, title: Title) -> Placing {
   claim result == placing(title, @typed, @rest)
 
-  has_rest = matching.matches_anywhere(title.strokes, @rest)
-    or matching.matches_anywhere(title.strokes, @whole)
+  has_rest = matches_anywhere(title.strokes, @rest) or matches_anywhere(title.strokes, @whole)
   if not has_rest { return :absent }
-  if matching.matches_at(title.strokes, 0, @typed) { return :from_start }
-  if matching.matches_anywhere(title.strokes, @typed) { :from_inside } else { :absent }
-}
-
-// ## The letters that an open one can still become
-
-fn later_keys(open: OpenLetter) -> List<List<Char>> {
-  open.letter.later().map(letter => search_keys(letter.keys()))
-}
-
-type LaterLetters {
-  rest: List<Char>,
-  typed: Endings,        // the text before the cursor, with each letter
-  whole: Endings,        // the same, and then the rest
-  queries: List<Query>,  // one for each letter
-}
-  claim @whole.stem == @typed.stem
-  claim @whole.endings.size == @typed.endings.size and @queries.size == @typed.endings.size
-  claim every i, ending in @typed.endings {
-    @whole.endings[i] == ending + @rest
-      and @queries[i].typed == @typed.stem + ending
-      and @queries[i].rest == @rest
-  }
-
-fn LaterLetters.new(open: OpenLetter, rest: [Char]) -> LaterLetters {
-  stem = search_keys(open.stem())
-  endings = later_keys(open)
-  LaterLetters {
-    rest,
-    typed: Endings.new(stem, endings),
-    whole: Endings.new(stem, endings.map(ending => ending + copy rest)),
-    queries: endings.map(ending => Query.new(copy stem + ending, rest)),
-  }
-}
-
-// One pass over the title nearly always decides. The letters are only tried one at a time if it
-// matches with the cursor inside one of its syllables.
-fn LaterLetters.place(self, title: Title) -> Placing {
-  claim result == best_placing(title, @typed.stem, @typed.endings, @rest)
-
-  if @queries.is_empty() { return :absent }
-  if matching.matches_anywhere(title.strokes, @rest) { return @typed.place(title.strokes) }
-  if @whole.place(title.strokes) is :absent { return :absent }
-
-  var best = Placing.absent
-  for query in @queries {
-    match query.place(title) {
-      :from_start => return :from_start
-      :from_inside => best = :from_inside
-      :absent => {}
-    }
-  }
-
-  best
+  if matches_at(title.strokes, 0, @typed) { return :from_start }
+  if matches_anywhere(title.strokes, @typed) { :from_inside } else { :absent }
 }
