@@ -18,7 +18,7 @@ pub fn App.ask(edit self, requests: Str) -> Reply {
   var reply = Reply {}
   for line in requests.split_text(", ") {
     request = protocol.parse_request(line) else panic("not a command")
-    reply = @session.answer_at_once(request, @catalog)
+    reply = @session.answer(request, @catalog, _ => {})
   }
 
   reply

@@ -1,5 +1,6 @@
-// One app's session: it carries out each request, and says what the app should show. Nothing here
-// waits, though the caller's `pause` may. It's passed on to each search.
+// One app's session: it carries out each request, and says what the app should show.
+part proofs/session
+
 import ./catalog { Catalog }
 import ./field { Field, unfitness }
 import ./protocol { Reply, Request }
@@ -20,12 +21,16 @@ spec fn is_highlight_valid(field: Field, catalog: Catalog) -> Bool {
   field.highlight == 0 or field.highlight < catalog.matches(field).size
 }
 
-// It uses no port, so one app's requests can't reach another's field.
-pub fn Session.answer(edit self, request: Request, catalog: Catalog, pause: fn(Size)) -> Reply
+// It uses no port, so one app's requests can't reach another's field. Nothing here waits, but each
+// search calls `count_work`, which may.
+pub fn Session.answer(edit self, request: Request, catalog: Catalog, count_work: fn(Size)) -> Reply
     uses nothing {
   proved require @is_valid(catalog)
 
   claim @is_valid(catalog)
+
+  // It never panics. It also ends, so long as each call of `count_work` does, which is proved by
+  // `answer_ends` in proofs/session.stet.
   claim never panics
 
   // A request does what its name says. It's only refused for a reason, and then changes nothing.
@@ -46,31 +51,58 @@ pub fn Session.answer(edit self, request: Request, catalog: Catalog, pause: fn(S
     else => @is_shown_by(result, catalog)
   }
 
-  @carry_out(request, catalog, pause) catch refusal { @refuse(refusal, catalog, pause) }
-}
+  // `listed` can be long, so it's dropped before the reply's search.
+  outcome = {
+    listed = if @field is some(field) and needs_list(request, field) {
+      catalog.search(field, count_work)
+    } else {
+      []
+    }
 
-// A claim that a call ends can't cover a wait, so it's made of the same work with no pauses.
-pub fn Session.answer_at_once(edit self, request: Request, catalog: Catalog) -> Reply {
-  proved require @is_valid(catalog)
+    @carry_out(request, listed, catalog)
+  } catch refusal {
+    return @refuse(refusal, catalog, count_work)
+  }
 
-  claim terminates
-
-  @answer(request, catalog, _ => {})
+  match outcome {
+    :edited => @show(catalog, count_work)
+    :chose(title) => Reply { ..@show(catalog, count_work), chosen: title }
+    :closed(field) => Reply {
+      ..reply_for(field, catalog.search(field, count_work), catalog),
+      mode: "closed",
+    }
+  }
 }
 
 // A refusal shows the field too, like every other reply.
-pub fn Session.refuse(self, refusal: Refusal, catalog: Catalog, pause: fn(Size)) -> Reply {
+pub fn Session.refuse(self, refusal: Refusal, catalog: Catalog, count_work: fn(Size)) -> Reply {
   proved require @is_valid(catalog)
 
   claim result.error == refusal.name and result.chosen is none and @is_shown_by(result, catalog)
 
-  reply = if @field is some(field) { show(field, catalog, pause) } else { Reply {} }
-  reply.with_error(refusal)
+  @show(catalog, count_work).with_error(refusal)
 }
 
-fn Session.carry_out(edit self, request: Request, catalog: Catalog, pause: fn(Size)) -> Reply
+fn Session.show(self, catalog: Catalog, count_work: fn(Size)) -> Reply {
+  proved require @is_valid(catalog)
+
+  field = @field else return Reply {}
+  reply_for(field, catalog.search(field, count_work), catalog)
+}
+
+// Whether the request goes by the list as it was, and so takes a search before the reply's own.
+fn needs_list(request: Request, field: Field) -> Bool {
+  field.mode is :choose and request is :move_highlight(_) | :select
+}
+
+type Outcome = edited | chose(Text) | closed(Field)
+
+fn Session.carry_out(edit self, request: Request, listed: [Size], catalog: Catalog) -> Outcome
     fails Refusal {
   proved require @is_valid(catalog)
+  proved require if @field is some(field) and needs_list(request, field) {
+    listed == catalog.matches(field)
+  }
 
   match request {
     :open(text) => @field = Field.new(text)
@@ -78,7 +110,7 @@ fn Session.carry_out(edit self, request: Request, catalog: Catalog, pause: fn(Si
       var closed = @field.take() else fail Refusal.not_open
       closed.set_mode(:hangul)  // which drops any highlight
       closed.settle()
-      return Reply { ..show(closed, catalog, pause), mode: "closed" }
+      return :closed(closed)
     }
     :type_key(key) => @current_field().type_key(key)
     :press(digit) => @current_field().press(digit)
@@ -86,25 +118,19 @@ fn Session.carry_out(edit self, request: Request, catalog: Catalog, pause: fn(Si
     :backspace => @current_field().backspace()
     :set_mode(mode) => @current_field().set_mode(mode)
     :move_cursor(move) => @current_field().move_cursor(move)
-    :move_highlight(direction) => {
-      edit field = @current_field()
-      field.move_highlight(direction, catalog.search(field, pause).size)
-    }
-    :select => {
-      edit field = @current_field()
-      chosen = select(edit field, catalog, pause)
-      return Reply { ..show(field, catalog, pause), chosen }
-    }
+    :move_highlight(direction) => @current_field().move_highlight(direction, listed.size)
+    :select => return :chose(select(edit @current_field(), listed, catalog))
   }
 
-  show(@current_field(), catalog, pause)
+  :edited
 }
 
 fn Session.current_field(self) -> edit Field fails Refusal { @field else fail Refusal.not_open }
 
 // Replaces the field's text with the highlighted title, and returns that title.
-fn select(edit field: Field, catalog: Catalog, pause: fn(Size)) -> Text fails Refusal {
+fn select(edit field: Field, listed: [Size], catalog: Catalog) -> Text fails Refusal {
   proved require is_highlight_valid(field, catalog)
+  proved require field.mode is not :choose or listed == catalog.matches(field)
 
   // The viewer gets the title that the last reply highlighted.
   claim every shown: Reply {
@@ -116,7 +142,7 @@ fn select(edit field: Field, catalog: Catalog, pause: fn(Size)) -> Text fails Re
   claim if fails { identical(field, old field) }
 
   if field.mode is not :choose { fail Refusal.wrong_mode }
-  position = catalog.search(field, pause).get(field.highlight) else fail Refusal.no_match
+  position = listed.get(field.highlight) else fail Refusal.no_match
   title = catalog.titles[position].text
   field = Field.new(title) catch _ { panic("the catalog's titles fit in a field") }
   title
@@ -214,13 +240,12 @@ spec fn has_page(reply: Reply, matches: [Int], catalog: Catalog) -> Bool {
     }
 }
 
-fn show(field: Field, catalog: Catalog, pause: fn(Size)) -> Reply {
-  proved require is_highlight_valid(field, catalog)
+fn reply_for(field: Field, matches: [Size], catalog: Catalog) -> Reply {
+  proved require is_highlight_valid(field, catalog) and matches == catalog.matches(field)
 
   claim shows(result, field, catalog)
   claim result.error is none and result.chosen is none
 
-  matches = catalog.search(field, pause)
   is_choosing = field.mode is :choose and not matches.is_empty()
   skipped = field.highlight - field.highlight % page_size
   page = matches[skipped..].first_items(page_size)

@@ -5,7 +5,7 @@ import server/listener { Connection }
 import ./catalog { Catalog }
 import ./protocol { Reply }
 import ./session { Session }
-import ./turn { Turn }
+import ./turn { taking_turns }
 
 // This leaves room to open a full field whose syllables are decomposed, at 9 bytes each.
 const max_line_size = 8192
@@ -80,14 +80,14 @@ pub fn handle_connection(edit connection: Connection, catalog: Catalog) {
     connection.mark_idle()  // A shutdown doesn't wait for a connection that is between requests.
     line = connection.read_line(max_line_size) catch :too_long { break }
     request = protocol.parse_request(line) else break
-    var turn = Turn.new()
-    connection.send(session.answer(request, catalog, count => turn.spend(count)).line())
+    reply = taking_turns(count_work => session.answer(request, catalog, count_work))
+    connection.send(reply.line())
     connection.flush()
   }
 
   // A bad line closes the connection, since the client may be speaking some other protocol.
-  var turn = Turn.new()
-  connection.send(session.refuse(:bad_request, catalog, count => turn.spend(count)).line())
+  refusal = taking_turns(count_work => session.refuse(:bad_request, catalog, count_work))
+  connection.send(refusal.line())
 }
 
 // The listener calls this whenever a connection ends, unless handle_connection returned normally.

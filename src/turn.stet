@@ -11,12 +11,17 @@ const later_turn = 1ms
 // Reading the clock takes as long as searching a short title.
 const strokes_per_look = 2000
 
-pub type Turn { ends: MonotonicTime, strokes_left: Size = strokes_per_look }
+type Turn { ends: MonotonicTime, strokes_left: Size = strokes_per_look }
 
-pub fn Turn.new() -> Turn { Turn { ends: Clock.monotonic() + first_turn } }
+// Runs `work`, and passes it a function to call with each count of strokes that it searches.
+// That nearly always returns at once, but waits for the other apps when a turn is over.
+pub inline fn taking_turns<R>(work: fn(fn(Size)) -> R) -> R {
+  var turn = Turn { ends: Clock.monotonic() + first_turn }
+  work(stroke_count => turn.spend(stroke_count))
+}
 
 // Counts some strokes as searched, and lets the others go first if the turn is over.
-pub fn Turn.spend(edit self, stroke_count: Size) {
+fn Turn.spend(edit self, stroke_count: Size) {
   if stroke_count < @strokes_left {
     @strokes_left -= stroke_count
     return

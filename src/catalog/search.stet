@@ -4,8 +4,9 @@ part of catalog
 // Returns the positions of the titles that match the field, best first. It goes through the catalog
 // once, and puts each match in its group. The catalog is sorted, so the groups need no sorting.
 //
-// It calls `pause` with each title's length, so that the caller can let others run meanwhile.
-pub fn Catalog.search(self, field: Field, pause: fn(Size)) -> List<Size> {
+// It tells `count_work` how many strokes each title has, so that the caller can let other apps take
+// a turn once enough have been searched.
+pub fn Catalog.search(self, field: Field, count_work: fn(Size)) -> List<Size> {
   claim result == @matches(field)
 
   spec has_dots = field.searched_letter() is some(open) and open.letter.is_dots()
@@ -38,7 +39,7 @@ pub fn Catalog.search(self, field: Field, pause: fn(Size)) -> List<Size> {
       others.from_start.is_empty() and others.from_inside.is_empty()
     }
 
-    pause(title.strokes.size)
+    count_work(title.strokes.size)
     as_shown = if shows_letter { query.place(title) } else { :absent }
     if as_shown is not :absent {
       shown.add(position, as_shown)
