@@ -43,7 +43,7 @@ pub spec fn is_match_anywhere(strokes: [Stroke], keys: [Char]) -> Bool {
 // ## Finding a match
 
 // Whether the keys match from the stroke at `start`.
-pub fn matches_at(strokes: [Stroke], start: Size, keys: [Char]) -> Bool {
+pub inline fn matches_at(strokes: [Stroke], start: Size, keys: [Char]) -> Bool {
   require start <= strokes.size
 
   claim result == is_match_at(strokes, start, keys)
@@ -254,6 +254,8 @@ fn follow_key(strokes: [Stroke], places: [Size], keys: [Char], edit next: List<S
 // Keeps the places in order, each once. A new one is never far from the end.
 fn add_place(edit places: List<Size>, place: Size) {
   claim every at: Size { places.has(at) == ((old places).has(at) or at == place) }
+
+  if places.is_empty() or places[places.size - 1] < place { return places.push(place) }
 
   var i = places.size
   while i > 0 and places[i - 1] > place { i -= 1 }

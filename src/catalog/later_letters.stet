@@ -110,18 +110,17 @@ inline fn LaterLetters.place_together(self, strokes: [Stroke], extent: Extent) -
 }
 
 // Whether what follows the stem in some query matches from here.
-fn LaterLetters.has_ending_at(self, strokes: [Stroke], at: Size, extent: Extent) -> Bool {
+inline fn LaterLetters.has_ending_at(self, strokes: [Stroke], at: Size, extent: Extent) -> Bool {
   require at <= strokes.size
 
   claim result
     == any query in @queries { is_match_at(strokes, at, query.keys(extent)[@stem.size..]) }
 
   for query in @queries {
-    ending = query.keys(extent)[@stem.size..]
-    first = ending.first() else return true
-    if at < strokes.size and strokes[at].may_take(first) and matches_at(strokes, at, ending) {
-      return true
-    }
+    keys = query.keys(extent)
+    first = keys.get(@stem.size) else return true
+    if at == strokes.size or not strokes[at].may_take(first) { continue }
+    if matches_at(strokes, at, keys[@stem.size..]) { return true }
   }
 
   false
