@@ -1,30 +1,21 @@
 // Fills the built server with apps, by giving it few file descriptors. The next app is told that
 // it's busy, the others keep their fields, and there's room again once one of them leaves.
-import exec
-import io
 import net
-import settings
 import tasks
-import unix
+import ./apps { App, Machine, free_port, with_server }
 
 const max_files = 128
 
 const busy = `{"error":"busy","mode":"closed","settled":"","unfinished":"","cursor":0,`
   + `"matches":[],"total":0}`
 
-fn ask(app: net.Conn, request: Str) -> Text {
-  app.add("{request}\n".bytes)
-  var received = List<u8>()
-  while not received.has('\n') { received.extend(app.next() else panic("the server hung up")) }
-  received.utf8_lossy().trim()
-}
-
 // Returns an app that has opened a field with this text, or none if the server was busy.
-fn join(port: net.Port, text: Str) -> net.Conn? {
-  app = net.connect("127.0.0.1", port)
-  reply = ask(app, "open {text}")
+fn join(port: net.Port, text: Str) -> App? {
+  var app = App.connect(port)
+  app.send(["open {text}"])
+  reply = app.last_line()
   if reply == busy {
-    if app.next() is not none { panic("the connection stayed open after `busy`") }
+    if not app.is_hung_up_on() { panic("the connection stayed open after `busy`") }
     return none
   }
 
@@ -33,15 +24,16 @@ fn join(port: net.Port, text: Str) -> net.Conn? {
 }
 
 fn check_full_server(port: net.Port) {
-  var apps = List<net.Conn>()
+  var apps = List<App>()
   while join(port, "{apps.size}") is some(app) {
     apps.push(app)
     if apps.size == max_files { panic("the server was never busy") }
   }
 
   if apps.size < max_files / 2 { panic("the server was busy with only {apps.size} apps") }
-  for i, app in apps {
-    if not ask(app, "type ㄱ").contains("\"settled\":\"{i}\",\"unfinished\":\"ㄱ\"") {
+  for i, edit app in apps {
+    app.send(["type ㄱ"])
+    if not app.last_line().contains("\"settled\":\"{i}\",\"unfinished\":\"ㄱ\"") {
       panic("app {i} lost its field")
     }
   }
@@ -57,22 +49,8 @@ fn check_full_server(port: net.Port) {
 }
 
 fn main() {
-  program = Env.get("PROGRAM") else panic("PROGRAM isn't set")
-  port = settings.port("PORT") else panic("PORT isn't set")
-  io.save("titles.txt", "무한도전\n")
-
   // Each core takes descriptors of its own, so one core gives the same room on any machine.
-  command = exec.any_program(program, ["--listen", "127.0.0.1:{port}", "--catalog", "titles.txt"])
-  start = exec.Start {
-    output: :pipe,
-    error: :inherit,
-    limits: [exec.ResourceLimit { resource: :files, soft: max_files, hard: max_files }],
-    cpus: [Process.cpus()[0]],
-  }
-
-  :started(server) = exec.start(command, start) else panic("the server didn't start")
-  if Exec.stream(server, :output)?.next() is none { panic("the server didn't start") }
-
-  check_full_server(port)
-  if exec.stop(server, :term, 10s) is not :exited(0) { panic("the server didn't stop cleanly") }
+  machine = Machine { has_one_core: true, max_files }
+  port = free_port()
+  with_server(["무한도전"], port, machine, () => check_full_server(port))
 }

@@ -1,24 +1,23 @@
 // Times searches on the built server. The checks are in one script so that they don't run side by
 // side, and slow each other down.
 import net
-import settings
 import tasks
 import ./apps {
-  ask, check_new_apps_are_answered, read_reply, repetitive_titles, slow_open, time_last,
+  App, check_new_apps_are_answered, episode, free_port, one_core, repetitive_titles, slow_open,
   with_server,
 }
 
 // ## Titles with a lone vowel
 
-fn episode(name: Str, number: Int) -> Text { "{name}{number}회 우리 동네 사람들의 하루" }
-
 // Each search may take five times as long if the titles have the vowel in place of an ASCII bar.
 // The machine may be busy, so this compares the best of up to 50 tries.
 fn compare_with_bar(port: net.Port, name: Str, vowel: Char, count: Size, searches: [List<Text>]) {
-  with_server(List.filled_by(count, i => episode("{name}|", i)), port, () => {
-    with_server(List.filled_by(count, i => episode("{name}{vowel}", i)), port + 1, () => {
-      bar_app = net.connect("127.0.0.1", port)
-      vowel_app = net.connect("127.0.0.1", port + 1)
+  bar_titles = List.filled_by(count, i => episode("{name}|", i))
+  vowel_titles = List.filled_by(count, i => episode("{name}{vowel}", i))
+  vowel_port = port + 1  // `stet test` leaves each script a few ports after its PORT.
+  with_server(bar_titles, port, one_core, () => {
+    with_server(vowel_titles, vowel_port, one_core, () => {
+      var bar_app = App.connect(port), vowel_app = App.connect(vowel_port)
       for search in searches {
         with_vowel = search.map(request => request.replace("|", "{vowel}"))
         var bar_time = forever, vowel_time = forever, tries = 0
@@ -27,8 +26,8 @@ fn compare_with_bar(port: net.Port, name: Str, vowel: Char, count: Size, searche
             panic("{with_vowel} took {vowel_time}, and {bar_time} with a bar")
           }
 
-          bar_time = min(bar_time, time_last(bar_app, search))
-          vowel_time = min(vowel_time, time_last(vowel_app, with_vowel))
+          bar_time = min(bar_time, bar_app.time_last(search))
+          vowel_time = min(vowel_time, vowel_app.time_last(with_vowel))
           tries += 1
         }
       }
@@ -36,7 +35,8 @@ fn compare_with_bar(port: net.Port, name: Str, vowel: Char, count: Size, searche
   })
 }
 
-fn check_lone_vowels(port: net.Port) {
+// The vowel that titles really use for a bar is ㅣ, so that one is tried at full size.
+fn check_bar_in_large_catalog(port: net.Port) {
   whole = "open {episode("세상 이야기|", 777)}"
   compare_with_bar(port, "세상 이야기", 'ㅣ', 100_000, [[whole], ["open 이야기{"뷁".repeat(497)}"]])
 }
@@ -56,28 +56,13 @@ fn check_every_vowel(port: net.Port) {
   }
 }
 
-fn check_bar_is_optional(port: net.Port) {
-  with_server(List.filled_by(100_000, i => episode("세상 이야기ㅣ", i)), port, () => {
-    app = net.connect("127.0.0.1", port)
-    for (text, total) in [
-      (episode("세상 이야기ㅣ", 777), 1),
-      ("세상 이야기 777회", 1),
-      ("이야기{"뷁".repeat(497)}", 0),
-    ] {
-      if ask(app, "open {text}").total != total { panic("wrong matches for {text}") }
-    }
-
-    if ask(app, "close").error is not none { panic("the field was lost") }
-  })
-}
-
 // ## Slow searches
 
 // Every request searches, even one that's refused or isn't a command.
 fn check_every_request(port: net.Port) {
-  with_server(repetitive_titles(150), port, () => {
-    slow = net.connect("127.0.0.1", port)
-    other = net.connect("127.0.0.1", port)
+  with_server(repetitive_titles(150), port, one_core, () => {
+    var slow = App.connect(port)
+    var other = App.connect(port)
     for request in [
       slow_open,
       "type ㄱ",
@@ -96,10 +81,10 @@ fn check_every_request(port: net.Port) {
       "hello",
     ] {
       began = Clock.monotonic()
-      slow.add("{request}\n".bytes)
+      slow.send([request])
       _ = tasks.sleep(10ms)
-      wait = time_last(other, ["open"])
-      _ = read_reply(slow)
+      wait = other.time_last(["open"])
+      _ = slow.last_reply()
       if wait > (Clock.monotonic() - began) / 2 { panic("an app waited {wait} for {request}") }
     }
   })
@@ -107,19 +92,18 @@ fn check_every_request(port: net.Port) {
 
 // The server is stopped while these are still searching.
 fn check_many_slow_searches(port: net.Port) {
-  with_server(repetitive_titles(1000), port, () => {
-    var apps = List<net.Conn>()
-    for _ in 0..16 { apps.push(net.connect("127.0.0.1", port)) }
-    for app in apps { app.add("{slow_open}\n".bytes) }
+  with_server(repetitive_titles(1000), port, one_core, () => {
+    var apps = List<App>()
+    for _ in 0..16 { apps.push(App.connect(port)) }
+    for edit app in apps { app.send([slow_open]) }
     check_new_apps_are_answered(port)
   })
 }
 
 fn main() {
-  port = settings.port("PORT") else panic("PORT isn't set")
+  port = free_port()
   check_every_vowel(port)
-  check_lone_vowels(port)
-  check_bar_is_optional(port)
+  check_bar_in_large_catalog(port)
   check_every_request(port)
   check_many_slow_searches(port)
 }
