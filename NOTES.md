@@ -4,22 +4,23 @@
 None.
 
 ## Rules that must always hold
-1. Every letter that I type appears once, at the cursor and in the order that I typed it, however the
-   syllables regroup. That includes the key that takes me back to typing.
+1. Every letter that I type appears once, at the cursor and in the order that I typed it, however
+   the syllables regroup. That includes the key that takes me back to typing.
 2. My letters make the syllables that a Korean keyboard would make, whether I type them or press and
-   close them on the number pad. A final consonant moves into the next syllable when a vowel follows.
+   close them on the number pad. A final consonant moves into the next syllable when a vowel
+   follows.
 3. Backspace in an unfinished syllable removes only the last letter that I typed.
 4. Pressing never changes or takes back settled text.
-5. Changing modes never loses or doubles a character, and I come back to the alphabet that I was last
-   in, however often I've gone between `cursor` and `choose`.
+5. Changing modes never loses or doubles a character, and I come back to the alphabet that I was
+   last in, however often I've gone between `cursor` and `choose`.
 6. A title that I'm typing or pressing correctly is among the matches after every key. That's so
    while a consonant is attached to the previous syllable, halfway through a letter, and whether I
    enter its lone ㅣ and ㅡ or leave any of them out.
 7. The list never has a title twice, or a blank one, because of U+FEFF, U+200B, U+2060 or U+3164 at
    a line's ends.
 8. When I choose a title, I get the one that was highlighted.
-9. A key that's refused changes nothing. In `cursor` or `choose`, its error is the typing mode's, but
-   my field stays in its mode, with its list and its highlight.
+9. A key that's refused changes nothing. In `cursor` or `choose`, its error is the typing mode's,
+   but my field stays in its mode, with its list and its highlight.
 10. Every request that I send gets its one line of reply. Nobody else's keys change my field, and
     nobody's slow search holds mine up.
 

@@ -1,36 +1,45 @@
 # Korean remote text entry
 
-A TCP server that gives television apps one way to type Korean with a remote. An app opens a text
-field and sends one key at a time. The server puts the letters together into syllables, and every
-reply has the settled text, the unfinished syllable and the program titles that match.
+This is a TCP server that gives television apps one way to type Korean with a remote, and to find a
+program by part of its title. An app opens a text field and sends one key at a time. The server puts
+the letters together into syllables, and every reply has the settled text, the unfinished syllable
+and the titles that match.
+
+To try it, read [Running it](#running-it). To write an app, read [The protocol](#the-protocol) and
+the three sections after it. The last sections say [what's proved](#whats-proved),
+[what's only tested](#whats-only-tested) and [where things are in the code](#the-code).
 
 ## Running it
+
+Build the server, and start it with the sample catalog of titles:
 
     stet build
     tmp/main --listen 127.0.0.1:9000 --catalog titles.txt
 
-The catalog is a UTF-8 file with a title on each line, and is read once, at the start. titles.txt is
-a small sample. Space at either end of a line is dropped, and so are four invisible marks there, in
-any mixture with it: U+FEFF (the byte-order mark), U+200B, U+2060 and U+3164. Inside a title they
-stay.
-
-There's no sign-in or encryption, so listen only where your apps are.
-
-In another terminal, this sends four requests and prints the replies:
+In another terminal, open a field that says 무, type ㅎ, and choose the title that this finds:
 
     bash -c 'exec 3<>/dev/tcp/127.0.0.1/9000
       printf "%s\n" "open 무" "type ㅎ" "mode choose" select >&3; head -n 4 <&3'
+
+Each of the four requests gets a reply:
 
     {"mode":"hangul","settled":"무","unfinished":"","cursor":1,"matches":["무한도전","놀면 뭐하니?"],"total":2}
     {"mode":"hangul","settled":"무","unfinished":"ㅎ","cursor":1,"matches":["무한도전"],"total":1}
     {"mode":"choose","settled":"무ㅎ","unfinished":"","cursor":2,"matches":["무한도전"],"total":1,"skipped":0,"highlight":0}
     {"mode":"hangul","settled":"무한도전","unfinished":"","cursor":4,"matches":["무한도전"],"total":1,"chosen":"무한도전"}
 
+The catalog is a UTF-8 file with a title on each line, and is read once, at the start. Space at
+either end of a line is dropped, and so are four invisible marks there, in any mixture with it:
+U+FEFF (the byte-order mark), U+200B, U+2060 and U+3164. Inside a title they stay.
+
+There's no sign-in or encryption, so listen only where your apps are.
+
 ## The protocol
 
 A request is a line of UTF-8, which ends in LF or CR LF. Each gets one line of JSON, in order. A
 connection has one field at a time, which holds up to 500 characters. U+2028 and U+2029 are sent as
-`\u2028` and `\u2029`, so a reply is one line even to an app that splits at every Unicode line ending.
+`\u2028` and `\u2029`, so a reply is one line even to an app that splits at every Unicode line
+ending.
 
 | Request | Modes | What it does |
 |-|-|-|
@@ -48,9 +57,9 @@ connection has one field at a time, which holds up to 500 characters. U+2028 and
 
 A field's *typing mode* is whichever of `hangul` and `latin` it was last in, so it's `hangul` after
 `open` or `select`. In `cursor` and `choose`, `type`, `space` and `press` first change to it, as
-`mode` would. So does `backspace` in `choose`, but not in `cursor`. There's one reply, for both steps.
-What was settled stays settled, so a letter starts a new syllable, a press starts a new letter, and
-Backspace removes a whole character. A key that's refused doesn't change the mode.
+`mode` would. So does `backspace` in `choose`, but not in `cursor`. There's one reply, for both
+steps. What was settled stays settled, so a letter starts a new syllable, a press starts a new
+letter, and Backspace removes a whole character. A key that's refused doesn't change the mode.
 
 The Latin letters are `a` to `z` and `A` to `Z`. The Hangul letters are the 33 of the two-set
 keyboard, from U+3131 to U+3163. Pairs such as ㅘ and ㄺ are typed as two letters.
@@ -110,6 +119,10 @@ full or as its initial consonant, and the last may be partial. So 뭏, 무한ㄷ
 all find 무한도전. Spaces, punctuation, accents and capitals are ignored. Titles that match from their
 start come first, then those with fewer letters, then those that are earlier in the catalog.
 
+With the cursor inside the text, a title matches if the whole text finds it, or if each side of the
+cursor finds it somewhere, in either order. Only the text before the cursor counts for matching from
+the start, so moving the cursor can reorder the list.
+
 A title may use ㅣ or ㅡ for a bar or a dash, so one that stands alone in a title may be typed or left
 out: 뉴스속보 and 뉴스ㅣ속보 both find 뉴스ㅣ속보. Leaving out those at a title's beginning still matches
 from its start, and they count among its letters either way. Other lone vowels, including ㅢ, have
@@ -119,11 +132,17 @@ While a letter is open, the titles that match it as it's shown come first (none,
 come those that match any letter that it can still become without starting over, in the same order.
 `mode choose` closes the letter, but keeps that list until the mode is left.
 
-Each key searches the whole catalog, which takes 8 to 20 ms of one core for 100,000 titles. That can
-double when there's text after the cursor, and `up`, `down` and `select` search twice. A press takes
-up to about twice as long as `type`, or four times if the cursor is inside a syllable of nearly
-every title. If every title has a lone vowel that the search reaches, such as a ㅣ for a bar, it takes
-about three times as long, and up to six for a very short search.
+## How long a request takes
+
+Each key searches the whole catalog, which takes 8 to 20 ms of one core for 100,000 titles. Some
+requests take longer:
+
+| When | How long it takes |
+|-|-|
+| There's text after the cursor | Up to twice as long |
+| The request is `up`, `down` or `select` | Twice as long, since it searches twice |
+| The request is a press | Up to about twice as long as `type`, or four times if the cursor is inside a syllable of nearly every title |
+| Every title has a lone vowel that the search reaches, such as a ㅣ for a bar | About three times as long, and up to six for a very short search |
 
 A contrived search may be slow: 247 뷁 and ㅋ take about 20 s against 10,000 titles of 494 뷁. It
 still gets its reply, and doesn't hold up other apps. After its first 20 ms, a search takes turns of
@@ -131,92 +150,82 @@ about 1 ms with the others on its core, so they share its time. A shutdown waits
 
 ## What's proved
 
-**Typing**
-- Spelled out as keys, the text gains exactly the key that was typed, at the cursor, however the
-  syllables regroup.
-- A letter that can finish or extend the unfinished syllable joins it. A vowel moves the last
-  consonant of a final into the next syllable.
-- Backspace in an unfinished syllable removes only its last letter.
-- Changing modes or moving the cursor never loses, doubles or reorders a character.
+`stet prove` proves these for every text, key and catalog. `stet prove --list-claims` gives the
+exact claims.
 
-**The number pad**
-- A press continues the open letter or starts another, as the layout says. The text is then what
-  typing that letter's keys would make, and `next` closes the letter without changing that text.
-  With dots open, `next` changes nothing at all.
-- A press never changes or takes back settled text.
-- Backspace removes the whole open letter, and brings back what was there before it. Of ㅝ and ㅞ,
-  it leaves the ㅜ.
-- A title that's being pressed correctly is among the matches, even halfway through a letter.
+**Typing never loses a letter.** Each key that's accepted goes in once, at the cursor, however the
+syllables regroup. A letter joins the unfinished syllable if it can, a vowel takes a final's last
+consonant into the next one, and Backspace in an unfinished syllable removes only its last letter.
+Changing modes or moving the cursor never loses, doubles or reorders a character, and a key that
+goes back to typing uses the alphabet that the field was last in.
 
-**Going back to typing**
-- Unless it's refused, a key that goes back to typing does the same as `mode` followed by that key.
-  What it types goes in once, at the cursor.
-- The typing mode is the alphabet that the field was last in. Only `mode hangul`, `mode latin`, `open`
-  and `select` change it.
+**The number pad gives the same text as typing its letters would.** A press never changes or takes
+back settled text. `next` and Backspace treat the open letter as described above.
 
-**Searching**
-- Every title in the catalog's text is loaded, once, and nothing else is. That text is only refused
-  for a title that's too long or has a control character. Trimming a line's ends is only tested.
-- A title that's being typed correctly is among the matches, though maybe not on the first page. It
-  may be typed from any of its characters, with any syllables as just their initials, with any of
-  its lone ㅣ and ㅡ left out, and with a consonant still attached to the previous syllable. The cursor
-  may be anywhere. While the number pad shows dots, they have to be the start of the title's next
-  vowel.
-- The matches are exactly the titles that match the text, each once. With the cursor inside the
-  text, a title also matches if it has each side somewhere, in either order.
-- Titles that match from their start come first, and then those with fewer letters. Only the text
-  before the cursor counts for "from their start", so moving the cursor can reorder the list.
-- While a letter is open, the titles that match it as it's shown come before those that match what
-  it can become. Each group is in the order above, and `mode choose` keeps that list.
+**A title that's being entered correctly stays among the matches,** though maybe not on the first
+page. It may be typed from any of its characters, with any syllables as just their initials and any
+lone ㅣ or ㅡ left out. A consonant may still be attached to the previous syllable, a letter may be
+half pressed, and the cursor may be anywhere.
 
-**Requests and replies**
-- A line is read as a request if, and only if, it's that request's line in the table above.
-- Each request does what the table says, or is refused with the error that applies. A refused one
-  changes nothing, and a field never holds over 500 characters.
-- A reply's mode, text, cursor, page, total and highlight are those of the field and its search, and
-  its JSON says just that, before U+2028 and U+2029 are escaped. `select` gives the title that was
-  highlighted.
-- Each line is carried out once, and its own reply is sent before the next is read. Only a line
-  that's too long or isn't a command gets `bad_request`, and nothing is read after it.
-- Reading a line as a request and carrying it out never panics. Carrying it out always ends, and
-  can't reach another app's field.
+**The list is the right one.** Every title in the catalog's text is loaded once, and that text is
+only refused for a title that's too long or has a control character. The matches are exactly the
+titles that match, each once, and they're in the order given under "Matching", apart from how ties
+are broken.
+
+**Each request does what the protocol's table says,** or is refused with the error that applies and
+changes nothing. A field never holds over 500 characters, `select` gives the title that was
+highlighted, and the reply shows the field and its matches as they are.
+
+**Each line is carried out once, and gets its own reply** before the next is read. Only a line
+that's too long or isn't in the protocol's table gets `bad_request`. Reading a request and carrying
+it out never panics. Carrying it out can't reach another app's field, and always ends, leaving aside
+its waits for other apps' turns.
 
 The proofs suppose that there's enough memory. They stop at the calls that read and send a line, and
-at the text that was read from the catalog's file. They don't say how long a search takes, and
-"always ends" leaves out its pauses for other apps.
+at the text that was read from the catalog's file.
 
 ## What's only tested
 
-The proofs take these as given, so a mistake in one would leave them true:
-- The tables of letters, and so the keys that spell each syllable. All 11,172 are tested.
-- The number pad's layout: which presses make each letter, when a key starts over, and that only the
-  letters that an open one can still become are searched for. Every letter's presses are tested.
-- Which keys each mode accepts, on every character.
-- What's dropped from the ends of a catalog's line, on drawn mixtures of space and the four marks.
-- Which characters a search ignores or simplifies, such as spaces, accents and capitals, and that
-  only ㅣ and ㅡ, in any of their forms, may be left out of a title.
-- That escaping U+2028 and U+2029 leaves a reply on one line, and its decoded text unchanged.
-- The numbers 500 and 8,192, and the names of the modes, moves, errors and a reply's members.
+`stet test --scripts` runs the tests. They compare whole sessions and matching with plain versions
+that have their own tables, and they try the built server on real sockets.
 
-Nothing is proved about these:
-- That titles with equally many letters keep the catalog's order.
-- That a title never moves down the list while it's typed from its start with `type`. On the number
-  pad, it can move down halfway through a letter.
-- Starting up, reading the catalog's file, and the messages about a bad one.
-- The connection: that each has a field of its own from one line to the next, the `busy` reply, the
-  time limits and shutting down.
-- Speed and memory. One script tries 100,000 titles and 100 apps, with no limit on either. Another
-  checks, on a few long searches, that a lone vowel in the titles makes them at most five times as
-  slow as an ASCII bar does.
-- That a slow search gets its reply, and that other apps get theirs within a second meanwhile. A
-  script tries that on one core, with 16 slow searches at once. slow/long_search.stet, which the
-  gate doesn't run, tries the 20-second search above.
+**The proofs take the tables and definitions as given,** so a mistake in one would leave them true.
+The tests check the keys of all 11,172 syllables, the presses of every letter on the number pad and
+what each can still become, and which characters each alphabet accepts. They also check which
+characters a search ignores, simplifies or lets a viewer leave out, and what's trimmed from the ends
+of a catalog's line. The numbers 500 and 8,192, the names in requests and replies, and the escaping
+of U+2028 and U+2029 are only tested too.
 
-Whole sessions and matching are also compared with plain versions, which have their own tables.
+**Two things about the order aren't proved.** Titles with equally many letters keep the catalog's
+order, and a title never moves down the list while it's typed from its start with `type`. On the
+number pad, it can move down halfway through a letter.
+
+**Running the server is only tested.** That covers starting up, reading the catalog's file and the
+messages about a bad one. It also covers each connection keeping a field of its own from one line to
+the next, the `busy` reply, the time limits and shutting down.
+
+**Speed and memory aren't proved.** One script tries 100,000 titles and 100 apps, with no limit on
+time or memory. Another checks, on a few long searches, that a lone vowel in the titles makes them
+at most five times as slow as an ASCII bar does. It also checks that a slow search gets its reply,
+and that other apps get theirs within a second beside 16 slow searches on one core.
+slow/long_search.stet tries the 20-second search above, and has to be run by hand.
 
 ## The code
 
-From the bottom up, src/ has `letters` and `hangul` (the alphabet), `composer` (syllables), `keypad`
-(the number pad's layout), `field` (modes and editing), `matching` and `catalog` (search),
-`protocol` and `session` (requests and replies), `turn` (sharing a core), and `talk` and `main` (the
-network). The lemmas about matching are in src/proofs/.
+These are the modules in src/, from the bottom up. NOTES.md has the rules that a change has to keep.
+
+| Modules | What they do |
+|-|-|
+| `letters`, `hangul`, `composer` | Describe the alphabet, and put letters together into syllables |
+| `keypad` | Lays out the number pad |
+| `field` | Holds the text, the cursor and the mode, and edits them |
+| `simplifying`, `strokes` | Turn text and titles into the keys that a search compares |
+| `matching` | Decides whether some keys match one title |
+| `correct_typing` | Defines what the claims mean by typing a title correctly |
+| `catalog` | Loads the titles. Its parts in src/catalog/ define the list's order, and search |
+| `protocol`, `refusal`, `session` | Read a request, carry it out and write the reply |
+| `turn`, `talk`, `main` | Share a core between apps, handle a connection and start the server |
+
+The lemmas are in src/proofs/. A module's tests are beside it. drawn_titles.tests and
+drawn_sessions.tests try whole sessions at random, with the plain version in plain_field.tests, and
+they drive a session by helpers.tests. The scripts in test/ share test/apps.stet.
