@@ -67,8 +67,8 @@ pub fn matches_anywhere(strokes: [Stroke], keys: [Char]) -> Bool {
   )
 }
 
-// Whether the keys lead from a start to a goal, which is a place that more keys could match from.
-// The starts are the places in `from..to` that `is_start` accepts.
+// Whether the keys lead from some start to some goal. The starts are the places in `from..to` that
+// `is_start` accepts. `is_goal` is asked about each place that a further key could be matched at.
 //
 // Nearly always, a title can only be read in one way, and that's much quicker to follow. So this
 // only follows every reading once it has met a fork.

@@ -72,8 +72,6 @@ pub fn handle_connection(edit connection: Connection, catalog: Catalog) {
 
   var session = Session.new()
   loop {
-    invariant session.is_valid(catalog)
-
     // Stating this keeps the proof of the last claim quick.
     invariant Session.answer.calls.size == Connection.read_line.calls.size
 

@@ -84,6 +84,7 @@ inline fn LaterLetters.place_together(self, strokes: [Stroke], extent: Extent) -
       and not is_match_anywhere(strokes, query.keys(extent))
   }
 
+  // This is why the strokes that `may_start` rules out needn't be tried.
   prove every query in @queries { begins_with_key(strokes, query.keys(extent)) } by {
     match_begins_with_key(strokes, query.keys(extent))
   }

@@ -52,8 +52,10 @@ proof fn typed_title_is_placed(title: Title, before: [Char], after: [Char]) {
   typed_text_matches(after, composed(title.text))
   typed_text_matches(before + after, composed(title.text))
 
-  // If it's the whole text that's right, then so is its part before the cursor.
+  // The whole text's keys are those of its two sides.
   keys_join(before, after)
+
+  // If it's the whole text that's right, then so is its part before the cursor.
   beginning_is_typed(before, after, composed(title.text))
 }
 
