@@ -72,6 +72,9 @@ pub fn handle_connection(edit connection: Connection, catalog: Catalog) {
 
   var session = Session.new()
   loop {
+    // `answer` and `refuse` both rely on this.
+    invariant session.is_valid(catalog)
+
     // Stating this keeps the proof of the last claim quick.
     invariant Session.answer.calls.size == Connection.read_line.calls.size
 
